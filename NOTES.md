@@ -1,0 +1,21 @@
+# Notes
+
+## Open questions about the spec
+The brief leaves these open. Each has the answer that the program uses today.
+- **What earns a lap?** Frogs always vault east, and earn a lap each time that they cross the date
+  line between meridians 18 and 0. So a vault as long as the world always earns one or two, and a
+  short one earns one only if it wraps. No position can repeat, so no rule for draws is needed.
+- **How large is the game?** It has 19 meridians and four frogs a side, and five laps win. On an
+  even ring a frog could never reach half of the meridians. On a prime one, a team always has a move.
+- **Whose laps count?** Each frog has its own, and they're lost with it, so a leader can be hunted.
+- **How many captures win?** Enough to leave the enemy one frog, since leapfrog takes two.
+
+## Rules that must always hold
+1. A frog lands on the exact reflection of its starting point in its partner, around the ring.
+2. A frog never lands on a teammate. Every other vault over another frog is allowed.
+3. A vault captures the enemy that it lands on, earns exactly the laps that it flew, and disturbs
+   no other frog.
+4. When the computer announces a forced win, it delivers it against any defense, by the move that
+   it named.
+5. An unfinished search is reported as unknown, and never as a win or a loss.
+6. Every game ends, and has a winner.
