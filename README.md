@@ -1,0 +1,3 @@
+# Leapfrog Around the World
+
+A capture game on a circular track, for the terminal. SPEC.md has the brief.
