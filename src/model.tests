@@ -1,0 +1,60 @@
+// A slow, plain version of the game for tests to compare with. It calls none of the real rules.
+import random
+import ./rules { Frog, Position, Team }
+
+type Piece { at: Int, laps: Int }
+
+fn pieces(position: Position, team: Team) -> List<Piece> {
+  var found = List<Piece>()
+  for at, spot in position.ring {
+    if spot is some(frog) and frog.team == team { found.push(Piece { at, laps: frog.laps }) }
+  }
+
+  found
+}
+
+// Returns 1 if the movers can force a win within `moves`, -1 if the others can, and otherwise 0.
+fn minimax(movers: [Piece], others: [Piece], moves: Int) -> Int {
+  if movers.size < 2 or others.any(piece => piece.laps >= 5) { return -1 }
+  if moves == 0 { return 0 }
+
+  var best = -1
+  for jumper in movers {
+    teammates = movers.filter(piece => piece != jumper)
+    for partner in teammates + others {
+      end = jumper.at + 2 * ((partner.at - jumper.at + 19) % 19)
+      landed = Piece { at: end % 19, laps: jumper.laps + end / 19 }
+      if teammates.any(piece => piece.at == landed.at) { continue }
+      survivors = others.filter(piece => piece.at != landed.at)
+      best = max(best, -minimax(survivors, teammates + [landed], moves - 1))
+      if best == 1 { return 1 }
+    }
+  }
+
+  best
+}
+
+// Returns the team that can force a win within this many moves, by trying them all.
+pub fn winner_within(position: Position, moves: Int) -> Team? {
+  mover = position.to_move
+  other: Team = if mover == :red { :green } else { :red }
+  match minimax(pieces(position, mover), pieces(position, other), moves) {
+    1 => mover
+    -1 => other
+    else => none
+  }
+}
+
+// Makes an unfinished position, with two to four frogs a side.
+pub fn random_position(seed: Int) -> Position {
+  var rng = random.new(seed)
+  var position = Position { ring: [none; 19], to_move: Team.all[rng.below(2)] }
+  for index, team in Team.all {
+    for frog in 0..rng.between(2, 4) {
+      position.ring[4 * index + frog] = Frog { team, laps: u8(rng.below(4)) }
+    }
+  }
+
+  rng.shuffle(edit position.ring)
+  position
+}

@@ -1,0 +1,33 @@
+import ./model
+import ./notation { parse_position }
+
+test "it finds the quickest win that plain minimax does, and claims none quicker" {
+  position = model.random_position(each(0..60))
+  report = hunt(position, 50_000)
+  for moves in 1..=4 {
+    found: Team? = if report.verdict is :forced(win) and win.plan.length <= moves {
+      win.winner
+    } else {
+      none
+    }
+
+    expect found == model.winner_within(position, moves)
+  }
+}
+
+test "a search that's cut short says unknown, even one step from the end" {
+  position = parse_position("2 5 9 / 3 6 18")
+  whole = search(position, 100_000, none)
+  expect whole.verdict is :forced(_) and whole.positions > 100
+
+  // The last expansion adds at most one position for each of three frogs' five partners.
+  for budget in [0, 1, 2, 100, whole.positions / 2, whole.positions - 15] {
+    expect hunt(position, budget).verdict is :unknown
+  }
+}
+
+test "a hard position uses up the budget, and no more than one expansion beyond it" {
+  report = hunt(parse_position("1 5 8 16 / 3 7 10 18"), 5_000)
+  expect report.verdict is :unknown
+  expect 5_000 <= report.positions < 5_000 + 4 * 7
+}
