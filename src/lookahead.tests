@@ -6,7 +6,7 @@ test "it takes a frog when nothing else is at stake" {
 }
 
 test "within its depth, it never misses a win or walks into a loss" {
-  position = model.random_position(each(0..100))
+  position = model.random_position(each(0..100), quiet_moves: each(0, 2))
   depth = each(1..=4)
   next = position.after(best_move(position, depth))
   expect model.winner_within(next, depth - 1) == model.winner_within(position, depth)

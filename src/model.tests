@@ -45,9 +45,17 @@ pub fn winner_within(position: Position, moves: Int) -> Team? {
   }
 }
 
-// Makes an unfinished position, with two to four frogs a side.
-pub fn random_position(seed: Int) -> Position {
+// Makes a position with two to four frogs a side, in which nobody can force a win within
+// `quiet_moves`. With none of those, most positions are won at once.
+pub fn random_position(seed: Int, quiet_moves: Int) -> Position {
   var rng = random.new(seed)
+  loop {
+    position = scatter_frogs(edit rng)
+    if winner_within(position, quiet_moves) is none { return position }
+  }
+}
+
+fn scatter_frogs(edit rng: random.Rng) -> Position {
   var position = Position { ring: [none; 19], to_move: Team.all[rng.below(2)] }
   for index, team in Team.all {
     for frog in 0..rng.between(2, 4) {

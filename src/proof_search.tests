@@ -2,7 +2,7 @@ import ./model
 import ./notation { parse_position }
 
 test "it finds the quickest win that plain minimax does, and claims none quicker" {
-  position = model.random_position(each(0..60))
+  position = model.random_position(each(0..60), quiet_moves: each(0, 2))
   report = hunt(position, 50_000)
   for moves in 1..=4 {
     found: Team? = if report.verdict is :forced(win) and win.plan.length <= moves {

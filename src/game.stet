@@ -1,0 +1,112 @@
+// A game in progress, and the computer's promise to win it.
+import ./forced_win { ForcedWin }
+import ./lookahead
+import ./proof_search { Report }
+import ./rules { Move, Position, Team }
+
+// `budget` is how many positions it hunts through for a forced win, and `depth` is how many moves
+// it looks ahead if it finds none.
+pub table Level | budget: Int | depth: Int {
+  tadpole       | 300         | 1
+  frog          | 20_000      | 3
+  bullfrog      | 2_000_000   | 7
+}
+
+// The computer announced `win` after `moves_played` moves.
+pub data Announcement { win: ForcedWin, moves_played: Size }
+
+// Returns the number of the move by which the computer said that it would have won.
+pub fn Announcement.deadline(self) -> Int { @moves_played + @win.plan.length }
+
+pub type Game {
+  pub readonly position: Position,
+  pub readonly computer: Team?,  // This is none if two people are playing.
+  pub readonly moves_played: Size = 0,
+  pub readonly announcement: Announcement? = none,
+  rest_of_win: ForcedWin? = none,
+}
+  // After an announcement, either the computer has won, or there's still time for it to.
+  claim if @announcement is some(announced) {
+    if @position.is_over() {
+      @position.winner() == @computer and @moves_played <= announced.deadline()
+    } else {
+      @moves_played < announced.deadline()
+    }
+  }
+
+  // That holds because it always has a plan that fits the time that's left.
+  claim (@announcement is none) == (@rest_of_win is none)
+  claim if @announcement is some(announced) and @rest_of_win is some(rest) {
+    rest.winner == @computer
+      and rest.position == @position
+      and @moves_played + rest.plan.length <= announced.deadline()
+  }
+
+  // An announcement is never withdrawn or changed.
+  claim every method {
+    old @announcement is none or @announcement == old @announcement
+  }
+
+pub fn Game.new(position: Position, computer: Team?) -> Game { Game { position, computer } }
+
+pub fn Game.is_computers_turn(self) -> Bool {
+  not @position.is_over() and @computer == @position.to_move
+}
+
+// Plays a person's move, or fails with a Refusal.
+pub fn Game.play(edit self, move: Move) {
+  require not @is_computers_turn()
+
+  claim succeeds == (old @position).allows(move)
+  claim if succeeds { is_one_move_on(old self, move, self) } else { self == old self }
+
+  if @position.refusal(move) is some(reason) { fail reason }
+  @advance(move)
+}
+
+// `hunt` is none if the computer was already following a forced win.
+pub data ComputerTurn { move: Move, hunt: Report? }
+
+pub fn Game.play_computer(edit self, level: Level) -> ComputerTurn {
+  require @is_computers_turn()
+
+  claim is_one_move_on(old self, result.move, self)
+
+  hunt: Report? = if @rest_of_win is none {
+    proof_search.hunt(@position, level.budget)
+  } else {
+    none
+  }
+
+  if hunt?.verdict is some(:forced(win)) and win.winner == @computer {
+    @announcement = Announcement { win, moves_played: @moves_played }
+    @rest_of_win = win
+  }
+
+  move = if @rest_of_win is some(rest) {
+    rest.next_move()
+  } else {
+    lookahead.best_move(@position, level.depth)
+  }
+
+  @advance(move)
+  ComputerTurn { move, hunt }
+}
+
+pub spec fn is_one_move_on(earlier: Game, move: Move, later: Game) -> Bool {
+  earlier.position.allows(move)
+    and later.position == earlier.position.after(move)
+    and later.moves_played == earlier.moves_played + 1
+    and later.computer == earlier.computer
+}
+
+fn Game.advance(edit self, move: Move) {
+  proved require @position.allows(move)
+  proved require if @rest_of_win is some(rest) and @is_computers_turn() { move == rest.next_move() }
+
+  claim is_one_move_on(old self, move, self)
+
+  if @rest_of_win is some(rest) { @rest_of_win = rest.after(move) }
+  @position = @position.after(move)
+  @moves_played += 1
+}
