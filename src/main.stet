@@ -1,8 +1,8 @@
-// Leapfrog Around the World. For now, it lists the first moves of one opening.
+// Leapfrog Around the World. For now, it shows one opening and its first moves.
+import ./display
 import ./notation
 
 fn main() {
-  for move in notation.parse_position("1 5 8 16 / 3 7 10 18").moves() {
-    Console.print("{move.from} over {move.over} to {move.landing()}")
-  }
+  position = notation.parse_position("1 5 8 16 / 3 7 10 18")
+  Console.print(display.board(position) + display.move_list(position))
 }
