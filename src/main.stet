@@ -1,8 +1,46 @@
-// Leapfrog Around the World. For now, it shows one opening and its first moves.
-import ./display
+// Reads the command line, and then passes each line of input to the session.
+import cli
+import io
+import ./game { Level }
 import ./notation
+import ./openings
+import ./rules { Position, Team }
+import ./session { Session }
 
-fn main() {
-  position = notation.parse_position("1 5 8 16 / 3 7 10 18")
-  Console.print(display.board(position) + display.move_list(position))
+table Computer | team: Team? {
+  red          | :red
+  green        | :green
+  off          | none
+}
+
+// Leapfrog Around the World: a capture game on a circular track.
+data Options {
+  level: Level = :frog,          // how well the computer plays
+  computer: Computer = :red,     // the computer's team
+  opening: openings.Number = 1,  // which opening to start from
+  position: Text?,               // start from these frogs instead, as in "1 5+2 / 3 7"
+}
+
+Options is cli.Cli { level as "--level", computer as "--computer" }
+
+fn Options.start(self) -> Position {
+  if @position is some(text) { notation.parse_position(text) } else { openings.position(@opening) }
+}
+
+fn converse(edit session: Session) {
+  var input = io.stdin()
+  io.write_stdout(session.greet())
+  while input.read_line() is some(line) {
+    reply = session.respond(line.utf8_lossy()) else return
+    io.write_stdout(reply)
+  }
+}
+
+fn main() -> u8 {
+  options = cli.read<Options>("leapfrog") catch e { return cli.report(e) }
+  start = options.start() catch e { return io.report(2, "leapfrog: --position: {e.message}") }
+  var session = Session(start, options.computer.team, options.level)
+  converse(edit session) catch e { return io.report(1, "leapfrog: {e}") }
+
+  0
 }

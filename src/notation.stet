@@ -1,5 +1,5 @@
-// Reads positions as people write them.
-import ./rules { Frog, Meridian, Position, Team, laps_to_win, meridian_count }
+// Reads positions and moves as people write them.
+import ./rules { Frog, Meridian, Move, Position, Team, laps_to_win, meridian_count, most_frogs }
 
 pub table PositionError | message: LogLine {
   no_slash              | "write Green's frogs, a slash, and then Red's, as in \"1 5+2 / 3 7\""
@@ -7,6 +7,7 @@ pub table PositionError | message: LogLine {
   bad_laps              | "a frog starts with 0 to 4 laps"
   shared_meridian       | "two frogs can't share a meridian"
   too_few_frogs         | "each team needs at least two frogs"
+  too_many_frogs        | "a team has at most four frogs"
 }
 
 fn parse_meridian(word: Str) -> Meridian? { Meridian.of(try word.parse_digits(10)) }
@@ -20,6 +21,8 @@ fn place_frogs(edit position: Position, team: Team, frogs: Str) {
     if position.ring[at] is not none { fail PositionError.shared_meridian }
     position.ring[at] = Frog { team, laps: u8(laps) }
   }
+
+  if position.frog_count(team) > most_frogs { fail PositionError.too_many_frogs }
 }
 
 // Reads Green's frogs and then Red's, as in "1 5+2 / 3 7", where the frog on 5 has two laps. Green
@@ -31,4 +34,15 @@ pub fn parse_position(text: Str) -> Position {
   place_frogs(edit position, :red, red)
   if position.is_over() { fail PositionError.too_few_frogs }
   position
+}
+
+// Reads "1 5" or "1 over 5".
+pub fn parse_move(text: Str) -> Move? {
+  match text.words().list() {
+    [from, over] | [from, "over", over] => Move {
+      from: try parse_meridian(from),
+      over: try parse_meridian(over),
+    }
+    else => none
+  }
 }

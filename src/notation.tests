@@ -13,4 +13,13 @@ test "a position that can't be played is refused" {
   expect parse_position("1 2+{each("5", "", "-1", "256")} / 3 4") fails :bad_laps
   expect parse_position(each("1 1 / 3 4", "1 2 / 2 4")) fails :shared_meridian
   expect parse_position(each("1 / 3 4", "1 2 / 3", "/")) fails :too_few_frogs
+  expect parse_position(each("1 2 3 4 5 / 6 7", "1 2 / 3 4 5 6 7")) fails :too_many_frogs
 }
+
+test "a move is two meridians" (move: Move) {
+  expect parse_move("{move.from} {move.over}") == move
+  expect parse_move(" {move.from}  over {move.over} ") == move
+}
+
+expect parse_move(each("", "1", "1 19", "-1 2", "1 to 2", "1 2 3", "99999999999999999999 1"))
+  is none

@@ -2,6 +2,7 @@
 
 pub const meridian_count = 19
 pub const laps_to_win = 5
+pub const most_frogs = 4
 pub const fewest_frogs = 2  // A team with fewer than this has lost.
 
 // Meridians are numbered eastward, and the date line lies between the last one and 0.

@@ -1,6 +1,10 @@
 #!/bin/sh
-# Runs the built program, $PROGRAM.
+# Plays the built program, $PROGRAM, through a pipe.
 set -eu
 
-"$PROGRAM" < /dev/null > out
-grep -q '1 over 5 to 9' out
+echo '1 4' | "$PROGRAM" --position '1 2 / 4 7' > out
+grep -qx 'Green wins, since Red is down to one frog!' out
+
+# Neither bytes that aren't text nor a huge line gets in the way of the next move.
+{ printf '\377\376\n'; head -c 5000000 /dev/zero | tr '\0' '7'; printf '\n1 5\n'; } | "$PROGRAM" > out
+grep -qx '1. Green: 1 over 5 to 9' out

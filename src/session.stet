@@ -1,0 +1,87 @@
+// The conversation with the player. It takes lines and returns whole lines, and uses no ports.
+import ./display
+import ./game { Game, Level }
+import ./notation
+import ./rules { Move, Position, Team }
+
+const rules_text = """
+  LEAPFROG AROUND THE WORLD
+
+  Vault one of your frogs clockwise over any other frog, near or far. It lands as
+  far beyond its partner as it started behind: 1 over 5 lands on 9. It captures
+  an enemy there, and may never land on a teammate.
+
+  The ring has 19 meridians, so 16 over 1 wraps around to 5. Each time a frog
+  crosses the date line, it earns a lap. G2 is a green frog with two laps.
+
+  To win, leave the enemy with one frog, or earn 5 laps with one of yours.
+  """
+
+const commands_text = """
+  1 5      vault the frog on 1 over the frog on 5 ("1 over 5" works too)
+  moves    list your vaults, and where they land
+  board    draw the ring again
+  rules    explain the game
+  quit     leave
+  """
+
+const hint = "Type a vault as two meridians, your frog's and then its partner's, or type \"help\"."
+
+pub type Session { game: Game, level: Level }
+
+pub fn Session.new(position: Position, computer: Team?, level: Level) -> Session {
+  Session { game: Game(position, computer), level }
+}
+
+pub fn Session.greet(edit self) -> Text { "{rules_text}\n\n{hint}\n" + @start() }
+
+// Returns none if the player quits.
+pub fn Session.respond(edit self, line: Str) -> Text? {
+  command = line.lower_ascii()
+  if notation.parse_move(command) is some(move) { return @play(move) }
+  match command.words().list() {
+    [] => ""
+    ["moves"] => display.move_list(@game.position) + @prompt()
+    ["board"] => @view()
+    ["rules"] => "{rules_text}\n"
+    ["help"] => "{commands_text}\n"
+    ["quit"] => none
+    else => "{hint}\n"
+  }
+}
+
+fn Session.prompt(self) -> Text { "{display.status(@game.position)}\n" }
+
+fn Session.view(self) -> Text { "\n{display.board(@game.position)}\n{@prompt()}" }
+
+fn Session.start(edit self) -> Text {
+  opening = @view()
+  if @game.is_computers_turn() { opening + @computer_turn() + @view() } else { opening }
+}
+
+fn Session.play(edit self, move: Move) -> Text {
+  position = @game.position
+  @game.play(move) catch reason { return "{display.refusal_text(reason, position, move)}\n" }
+
+  var reply = "{display.numbered_move(@game.moves_played, position, move)}\n"
+  if @game.is_computers_turn() { reply += @computer_turn() }
+  reply + @view()
+}
+
+fn Session.computer_turn(edit self) -> Text {
+  position = @game.position
+  name = position.to_move.title
+  turn = @game.play_computer(@level)
+  played = "{display.numbered_move(@game.moves_played, position, turn.move)}\n"
+  report = turn.hunt else return played
+
+  remark = if @game.announcement is some(announced) {
+    "{name} announces a forced win, by move {announced.deadline()} at the latest."
+  } else if report.verdict is :forced(win) {
+    "{name} has found a forced win for {win.winner.title}. Can you?"
+  } else {
+    "{name}'s hunt for a forced win: {display.unknown_text(report.positions)}"
+  }
+
+  "{remark}\n{played}"
+}

@@ -1,0 +1,53 @@
+fn against_red(position: Str) -> Session { Session(notation.parse_position(position), :red, :frog) }
+
+// Returns the lines of the reply, apart from the pictures of the ring.
+fn Session.say(edit self, line: Str) -> List<Text> {
+  reply = @respond(line) else panic("the session ended")
+  var lines = List<Text>(), is_picture = false
+  for printed in reply.lines() {
+    if printed.is_empty() {
+      is_picture = not is_picture
+    } else if not is_picture {
+      lines.push(printed)
+    }
+  }
+
+  lines
+}
+
+test "the computer answers a move, and says that its unfinished search is unknown" {
+  var session = against_red("1 5 8 16 / 3 7 10 18")
+  [own, remark, answer, prompt] = session.say("1 OVER 5") else panic("expected four lines")
+  expect own == "1. Green: 1 over 5 to 9"
+  expect remark.starts_with("Red's hunt for a forced win: unknown (stopped after 20,0")
+  expect answer.starts_with("2. Red: ")
+  expect prompt == "Green to move."
+}
+
+test "a refused move or a stray line is explained, and costs no turn" {
+  var session = against_red("1 7 / 4 12")
+  expect session.say("1 4") == ["1 over 4 would land on a teammate, on 7."]
+  expect session.say("4 1") == ["Green has no frog on 4."]
+  expect session.say("1 1") == ["There's no other frog on 1 to vault over."]
+  expect session.say(each("1 19", "ribbit", "quit now")) == [hint]
+  expect session.say("  ").is_empty()
+  expect session.game.moves_played == 0
+}
+
+test "two people take turns" {
+  var session = Session(notation.parse_position("1 2 / 4 12"), none, :frog)
+  expect session.say("1 2") == ["1. Green: 1 over 2 to 3", "Red to move."]
+  expect session.say("4 12") == ["2. Red: 4 over 12 to 1, +1 lap", "Green to move."]
+}
+
+test "nobody moves after a win" {
+  var session = against_red("1 2 / 4 7")
+  expect session.say("1 4")[..2]
+    == ["1. Green: 1 over 4 to 7, capture", "Green wins, since Red is down to one frog!"]
+  expect session.say("2 4") == ["The game is over."]
+}
+
+test "the computer admits a loss that it has proved" {
+  var session = Session(notation.parse_position("1 2 / 17 18+4"), :green, :frog)
+  expect session.greet().contains("\nGreen has found a forced win for Red. Can you?\n1. Green: ")
+}
