@@ -46,3 +46,13 @@ pub fn parse_move(text: Str) -> Move? {
     else => none
   }
 }
+
+// Reads any number of moves, with commas between them.
+pub fn parse_moves(text: Str) -> List<Move>? {
+  var moves = List<Move>()
+  for part in text.split(',') {
+    if not part.is_blank() { moves.push(try parse_move(part)) }
+  }
+
+  moves
+}

@@ -1,7 +1,9 @@
 // The conversation with the player. It takes lines and returns whole lines, and uses no ports.
 import ./display
-import ./game { Game, Level }
+import ./game { Announcement, Game, Level }
 import ./notation
+import ./proof_search
+import ./replay
 import ./rules { Move, Position, Team }
 
 const rules_text = """
@@ -21,13 +23,20 @@ const commands_text = """
   1 5      vault the frog on 1 over the frog on 5 ("1 over 5" works too)
   moves    list your vaults, and where they land
   board    draw the ring again
+  hunt     search for a forced win, by either team
+  proof    show the last forced win that was found in this game
+           To try your own defense, add the loser's moves: proof 1 5, 9 3
   rules    explain the game
   quit     leave
   """
 
 const hint = "Type a vault as two meridians, your frog's and then its partner's, or type \"help\"."
 
-pub type Session { game: Game, level: Level }
+pub type Session {
+  game: Game,
+  level: Level,
+  last_win_found: Announcement? = none,  // This may be either team's.
+}
 
 pub fn Session.new(position: Position, computer: Team?, level: Level) -> Session {
   Session { game: Game(position, computer), level }
@@ -43,6 +52,8 @@ pub fn Session.respond(edit self, line: Str) -> Text? {
     [] => ""
     ["moves"] => display.move_list(@game.position) + @prompt()
     ["board"] => @view()
+    ["hunt"] => @hunt()
+    ["proof", ..] => @show_proof(command.trim().trim_prefix("proof"))
     ["rules"] => "{rules_text}\n"
     ["help"] => "{commands_text}\n"
     ["quit"] => none
@@ -65,15 +76,22 @@ fn Session.play(edit self, move: Move) -> Text {
 
   var reply = "{display.numbered_move(@game.moves_played, position, move)}\n"
   if @game.is_computers_turn() { reply += @computer_turn() }
-  reply + @view()
+  reply += @view()
+  if @game.position.is_over() and @game.announcement is not none {
+    reply += "Type \"proof\" to see why it was forced.\n"
+  }
+
+  reply
 }
 
 fn Session.computer_turn(edit self) -> Text {
   position = @game.position
+  moves_played = @game.moves_played
   name = position.to_move.title
   turn = @game.play_computer(@level)
   played = "{display.numbered_move(@game.moves_played, position, turn.move)}\n"
   report = turn.hunt else return played
+  if report.verdict is :forced(win) { @last_win_found = Announcement { win, moves_played } }
 
   remark = if @game.announcement is some(announced) {
     "{name} announces a forced win, by move {announced.deadline()} at the latest."
@@ -84,4 +102,30 @@ fn Session.computer_turn(edit self) -> Text {
   }
 
   "{remark}\n{played}"
+}
+
+// The player's hunts get the largest budget, whatever the computer's level is.
+fn Session.hunt(edit self) -> Text {
+  if @game.position.is_over() { return @prompt() }
+  if @game.announcement is some(announced) { return found_text(announced) }
+
+  report = proof_search.hunt(@game.position, Level.bullfrog.budget)
+  :forced(win) = report.verdict
+    else return "The hunt for a forced win: {display.unknown_text(report.positions)}\n"
+
+  found = Announcement { win, moves_played: @game.moves_played }
+  @last_win_found = found
+  found_text(found)
+}
+
+fn found_text(found: Announcement) -> Text {
+  "{found.win.winner.title} can force a win by move {found.deadline()}. Type \"proof\" to see how.\n"
+}
+
+fn Session.show_proof(self, arguments: Str) -> Text {
+  found = @last_win_found else return "No forced win has been found in this game.\n"
+  defenses = notation.parse_moves(arguments)
+    else return "Put commas between the loser's moves, as in \"proof 1 5, 9 3\".\n"
+
+  replay.show(found, defenses)
 }

@@ -51,3 +51,38 @@ test "the computer admits a loss that it has proved" {
   var session = Session(notation.parse_position("1 2 / 17 18+4"), :green, :frog)
   expect session.greet().contains("\nGreen has found a forced win for Red. Can you?\n1. Green: ")
 }
+
+test "the computer announces a win, delivers it, and shows it afterward" {
+  var session = Session(notation.parse_position("2 5 9 / 3 6 18"), :green, :frog)
+  expect session.greet().contains("\nGreen announces a forced win, by move 7 at the latest.\n")
+  expect session.say("hunt") == ["Green can force a win by move 7. Type \"proof\" to see how."]
+
+  var defenses = List<Text>(), said = List<Text>()
+  while session.game.position.moves().last() is some(move) {
+    typed = "{move.from} {move.over}"
+    said += session.say(typed)
+    defenses.push(typed)
+  }
+
+  expect session.game.position.winner() == :green and session.game.moves_played <= 7
+  expect said.last() == "Type \"proof\" to see why it was forced."
+  expect session.say("proof")[8].starts_with("  7. Green: ")
+
+  // Given the same defense, the proof has the answers that were really played.
+  replayed = session.say("proof {defenses.join(", ")}")
+  for line in said {
+    if line.contains(". Green: ") { expect replayed.has("  {line}") }
+  }
+}
+
+test "a hunt finds a win for either team, and leaves the game alone" {
+  var session = against_red("1 2 / 17 18+4")
+  expect session.say("proof") == ["No forced win has been found in this game."]
+  expect session.say("hunt") == ["Red can force a win by move 2. Type \"proof\" to see how."]
+  expect session.say("proof")[1] == "Red wins by move 2. The proof has 6 lines of play."
+  expect session.say("proof 1 2 3")[0].starts_with("Put commas between")
+  expect session.game == against_red("1 2 / 17 18+4").game
+
+  session = against_red("1 2 / 4 7")
+  expect session.say("hunt") == ["Green can force a win by move 1. Type \"proof\" to see how."]
+}

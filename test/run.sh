@@ -8,3 +8,9 @@ grep -qx 'Green wins, since Red is down to one frog!' out
 # Neither bytes that aren't text nor a huge line gets in the way of the next move.
 { printf '\377\376\n'; head -c 5000000 /dev/zero | tr '\0' '7'; printf '\n1 5\n'; } | "$PROGRAM" > out
 grep -qx '1. Green: 1 over 5 to 9' out
+
+# The largest search can't settle an opening, and says so.
+for opening in 1 2 3 4 5 6 7 8; do
+  echo hunt | "$PROGRAM" --opening "$opening" > out
+  grep -q '^The hunt for a forced win: unknown (stopped after 2,000,0.. positions)' out
+done

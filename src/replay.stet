@@ -1,0 +1,43 @@
+// Shows a forced win, against the defenses that the player wants to try.
+import ./display
+import ./forced_win { Plan }
+import ./game { Announcement }
+import ./rules { Move }
+
+fn ending_count(plan: Plan) -> Int {
+  if plan.branches.is_empty() { 1 } else { plan.branches.sum(branch => ending_count(branch.rest)) }
+}
+
+// The loser plays `defenses` first, and then whatever holds out longest against the plan.
+pub fn show(announced: Announcement, defenses: [Move]) -> Text {
+  var win = announced.win, number: Int = announced.moves_played, untried = defenses
+  var text = "Before move {number + 1}:\n\n{display.board(win.position)}\n"
+  text += "{win.winner.title} wins by move {announced.deadline()}. "
+  text += "The proof has {ending_count(win.plan).with_noun("line", "lines")} of play.\n"
+
+  while not win.position.is_over() {
+    position = win.position
+    var move = win.next_move(), note = ""
+    if position.to_move != win.winner {
+      if untried.first() is some(defense) {
+        move = defense
+        note = "  (your try)"
+        untried = untried[1..]
+      } else {
+        note = "  (longest of {win.plan.branches.size.with_noun("defense", "defenses")})"
+      }
+    }
+
+    if position.refusal(move) is some(reason) {
+      return "{text}{display.refusal_text(reason, position, move)}\n"
+    }
+
+    number += 1
+    text += "  {display.numbered_move(number, position, move)}{note}\n"
+    win = win.after(move) else panic("a forced win answers every defense")
+  }
+
+  text += "  {display.status(win.position)}\n"
+  if not untried.is_empty() { text += "The game ended before the rest of your defense.\n" }
+  text
+}
