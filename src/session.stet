@@ -2,6 +2,7 @@
 import ./display
 import ./game { Announcement, Game, Level }
 import ./notation
+import ./openings
 import ./proof_search
 import ./replay
 import ./rules { Move, Position, Team }
@@ -26,20 +27,27 @@ const commands_text = """
   hunt     search for a forced win, by either team
   proof    show the last forced win that was found in this game
            To try your own defense, add the loser's moves: proof 1 5, 9 3
+  undo     take back your last vault, and the computer's answer
+  new      start again, or from another opening with "new 1" to "new 8"
   rules    explain the game
   quit     leave
   """
 
 const hint = "Type a vault as two meridians, your frog's and then its partner's, or type \"help\"."
 
+// How things stood before one of the player's moves.
+type Snapshot { game: Game, last_win_found: Announcement? }
+
 pub type Session {
+  first_position: Position,
   game: Game,
   level: Level,
   last_win_found: Announcement? = none,  // This may be either team's.
+  history: List<Snapshot> = [],
 }
 
 pub fn Session.new(position: Position, computer: Team?, level: Level) -> Session {
-  Session { game: Game(position, computer), level }
+  Session { first_position: position, game: Game(position, computer), level }
 }
 
 pub fn Session.greet(edit self) -> Text { "{rules_text}\n\n{hint}\n" + @start() }
@@ -54,6 +62,9 @@ pub fn Session.respond(edit self, line: Str) -> Text? {
     ["board"] => @view()
     ["hunt"] => @hunt()
     ["proof", ..] => @show_proof(command.trim().trim_prefix("proof"))
+    ["undo"] => @undo()
+    ["new"] => @restart(@first_position)
+    ["new", number] => @start_opening(number)
     ["rules"] => "{rules_text}\n"
     ["help"] => "{commands_text}\n"
     ["quit"] => none
@@ -70,15 +81,38 @@ fn Session.start(edit self) -> Text {
   if @game.is_computers_turn() { opening + @computer_turn() + @view() } else { opening }
 }
 
+fn Session.restart(edit self, position: Position) -> Text {
+  self = Session(position, @game.computer, @level)
+  @start()
+}
+
+fn Session.start_opening(edit self, word: Str) -> Text {
+  if word.to_int() is some(typed) and openings.Number.of(typed) is some(number) {
+    @restart(openings.position(number))
+  } else {
+    "The openings are numbered from 1 to {openings.count}.\n"
+  }
+}
+
+fn Session.undo(edit self) -> Text {
+  earlier = @history.pop() else return "There's no move of yours to take back.\n"
+  @game = earlier.game
+  @last_win_found = earlier.last_win_found
+  @view()
+}
+
 fn Session.play(edit self, move: Move) -> Text {
+  snapshot = Snapshot { game: @game, last_win_found: @last_win_found }
   position = @game.position
   @game.play(move) catch reason { return "{display.refusal_text(reason, position, move)}\n" }
+  @history.push(snapshot)
 
   var reply = "{display.numbered_move(@game.moves_played, position, move)}\n"
   if @game.is_computers_turn() { reply += @computer_turn() }
   reply += @view()
-  if @game.position.is_over() and @game.announcement is not none {
-    reply += "Type \"proof\" to see why it was forced.\n"
+  if @game.position.is_over() {
+    reply += "Type \"new\" to play again, or \"undo\" to go back.\n"
+    if @game.announcement is not none { reply += "Type \"proof\" to see why it was forced.\n" }
   }
 
   reply

@@ -86,3 +86,50 @@ test "a hunt finds a win for either team, and leaves the game alone" {
   session = against_red("1 2 / 4 7")
   expect session.say("hunt") == ["Green can force a win by move 1. Type \"proof\" to see how."]
 }
+
+test "undo takes back a blunder, along with the announcement that it led to" {
+  var session = against_red("1 2 / 17 18+4")
+  expect session.say("undo") == ["There's no move of yours to take back."]
+  expect session.say("1 2").has("Red announces a forced win, by move 2 at the latest.")
+  expect session.say("2 3") == ["The game is over."]
+  expect session.say("undo") == ["Green to move."]
+  expect session == against_red("1 2 / 17 18+4")
+}
+
+test "a new game keeps nothing of the old one" {
+  var session = against_red("1 2 / 17 18+4")
+  _ = session.say("1 2")
+  expect session.say("new {each("0", "9", "x")}") == ["The openings are numbered from 1 to 8."]
+  expect session.say("new") == ["Green to move."]
+  expect session == against_red("1 2 / 17 18+4")
+  _ = session.say("new 2")
+  expect session == against_red("0 8 9 18 / 5 6 14 15")
+}
+
+type Step = allowed_move(u8) | any_move(Move) | proof(List<Move>) | undo | new | noise(Text)
+
+test "whatever is typed, the replies are whole lines and the turn comes back" (
+  opening: openings.Number,
+  computer: Team?,
+  steps: List<Step>,
+) {
+  var session = Session(openings.position(opening), computer, :tadpole)
+  expect session.greet().ends_with("\n")
+  for step in steps {
+    moves = session.game.position.moves()
+    line: Text = match step {
+      :allowed_move(_) if moves.is_empty() => "hunt"
+      :allowed_move(index) => as_typed(moves[index % moves.size])
+      :any_move(move) => as_typed(move)
+      :proof(defenses) => "proof {defenses.map(as_typed).join(",")}"
+      :undo => "undo"
+      :new => "new"
+      :noise(text) => "?{text}"
+    }
+
+    expect session.respond(line) is some(reply) and reply.ends_with("\n")
+    expect not session.game.is_computers_turn()
+  }
+}
+
+fn as_typed(move: Move) -> Text { "{move.from} {move.over}" }
