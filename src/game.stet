@@ -9,7 +9,7 @@ import ./rules { Move, Position, Team }
 pub table Level | budget: Int | depth: Int {
   tadpole       | 300         | 1
   frog          | 20_000      | 3
-  bullfrog      | 2_000_000   | 7
+  bullfrog      | 2_000_000   | 6
 }
 
 // The computer announced `win` after `moves_played` moves.
