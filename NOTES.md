@@ -19,3 +19,17 @@ The brief leaves these open. Each has the answer that the program uses today.
    it named.
 5. An unfinished search is reported as unknown, and never as a win or a loss.
 6. Every game ends, and has a winner.
+
+## Other rules that a player would notice
+- Nothing is random. The same moves at the same level always get the same answers.
+- The computer hunts before each move until it has announced a win, and then follows that plan,
+  even if a poor defense allows a quicker one. The move that it names is a limit, and may not be the
+  soonest possible.
+- If it proves that its opponent can win, it says so and plays on.
+- A search finishes the position that it's expanding, so it may go a few over its budget.
+- `hunt` always gets the bullfrog's budget. After an announcement, it repeats that announcement.
+- The "longest" defense in a proof is the one that holds out longest against that plan.
+- `undo` also takes back any announcement or proof that came after the move.
+- Commands ignore case, and blank lines are skipped. A refused move costs no turn.
+- `--position` overrides `--opening`.
+- `quit` or the end of the input exits with 0, a bad option with 2, and failed input or output with 1.

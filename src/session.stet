@@ -50,6 +50,7 @@ pub fn Session.new(position: Position, computer: Team?, level: Level) -> Session
   Session { first_position: position, game: Game(position, computer), level }
 }
 
+// Call this before `respond`, since it makes the first move if that's the computer's.
 pub fn Session.greet(edit self) -> Text { "{rules_text}\n\n{hint}\n" + @start() }
 
 // Returns none if the player quits.
@@ -104,6 +105,8 @@ fn Session.undo(edit self) -> Text {
 fn Session.play(edit self, move: Move) -> Text {
   snapshot = Snapshot { game: @game, last_win_found: @last_win_found }
   position = @game.position
+
+  // allow(slow-guard): Checking whose turn it is only scans the ring.
   @game.play(move) catch reason { return "{display.refusal_text(reason, position, move)}\n" }
   @history.push(snapshot)
 
@@ -122,6 +125,8 @@ fn Session.computer_turn(edit self) -> Text {
   position = @game.position
   moves_played = @game.moves_played
   name = position.to_move.title
+
+  // allow(slow-guard): Checking whose turn it is only scans the ring.
   turn = @game.play_computer(@level)
   played = "{display.numbered_move(@game.moves_played, position, turn.move)}\n"
   report = turn.hunt else return played
