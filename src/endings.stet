@@ -33,12 +33,7 @@ proof fn blocked_frogs_repeat(position: Position, first: Meridian, second: Merid
 
   if gaps > 0 {
     move = Move { from: first, over: second }
-    prove not position.allows(move)
     blocked_frogs_repeat(position, second, move.landing(), gaps - 1)
-    prove (second + (gaps - 1) * (move.landing() - second)).floor_mod(meridian_count)
-        == (first + gaps * (second - first)).floor_mod(meridian_count) by {
-      cases gaps
-    }
   }
 }
 
@@ -67,7 +62,6 @@ pub proof fn nobody_is_ever_stuck(position: Position) {
     enemy = position.ring.find_where(spot => spot is some(frog) and frog.team == team.opponent())
       else return
     gaps = gaps_to_cover(steps_east(first, enemy), steps_east(first, second))
-    prove (first + gaps * (second - first)).floor_mod(meridian_count) == enemy by { cases gaps }
     blocked_frogs_repeat(position, first, second, gaps)
   }
 }

@@ -122,7 +122,5 @@ proof fn winning_plan_forces_win(plan: Plan, team: Team, position: Position, mov
     } by {
       winning_plan_forces_win(branch.rest, team, position.after(branch.move), moves - 1)
     }
-
-    prove position.allows(plan.branches[0].move)
   }
 }

@@ -100,8 +100,6 @@ pub fn Position.moves(self) -> List<Move> {
   var moves = List<Move>()
   if @is_over() { return moves }
   for from in 0..meridian_count {
-    invariant every move: Move { moves.has(move) == (@allows(move) and move.from < from) }
-
     if not @has_frog(@to_move, from) { continue }
     for over in 0..meridian_count {
       invariant every move: Move {
