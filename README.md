@@ -68,4 +68,4 @@ Only tested:
 - Which team has won a position, which the proofs above take as given.
 - The lookahead's choice of move, reading commands, undo, and all that's printed, including the
   wording of an announcement and the replay of a proof.
-- That the program doesn't crash.
+- That the program doesn't crash or hang.
