@@ -1,6 +1,8 @@
 // Proofs that every game ends with a winner. The search relies on this, since it takes "I can't
 // win" to mean "you can".
-import ./rules { Frog, Meridian, Move, Position, laps_to_win, meridian_count, steps_east }
+import ./rules {
+  Frog, Meridian, Move, Position, is_won_by, laps_to_win, meridian_count, steps_east,
+}
 
 spec fn steps_to_finish(spot: Frog?, at: Int) -> Int {
   frog = spot else return 0
@@ -16,6 +18,14 @@ pub proof fn every_move_nears_the_end(position: Position, move: Move) {
   require position.allows(move)
 
   claim 0 <= distance_left(position.after(move)) < distance_left(position)
+}
+
+// Nobody loses by their own vault. So no game ends with both teams having won, and the lookahead
+// may take any finished game as lost for the team to move.
+pub proof fn only_the_mover_can_win(position: Position, move: Move) {
+  require position.allows(move)
+
+  claim not is_won_by(position.after(move), position.to_move.opponent())
 }
 
 // If two teammates couldn't move, their team would fill every meridian that's a whole number of

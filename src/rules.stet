@@ -14,6 +14,8 @@ pub table Team | title: Str {
 }
 
 pub fn Team.opponent(self) -> Team {
+  claim result != self
+
   if self == :green { :red } else { :green }
 }
 
@@ -57,19 +59,44 @@ pub fn Position.frog_count(self, team: Team) -> Int {
   @ring.count(spot => spot is some(frog) and frog.team == team)
 }
 
+// These say what winning means. They use none of the code's constants or helpers, so that a slip in
+// one of those can't change the meaning too.
+pub spec fn has_five_laps(position: Position, team: Team) -> Bool {
+  any spot in position.ring { spot is some(frog) and frog.team == team and frog.laps >= 5 }
+}
+
+pub spec fn faces_two_enemies(position: Position, team: Team) -> Bool {
+  position.ring.count(spot => spot is some(frog) and frog.team != team) >= 2
+}
+
+pub spec fn is_won_by(position: Position, team: Team) -> Bool {
+  has_five_laps(position, team) or not faces_two_enemies(position, team)
+}
+
 pub fn Position.has_won_race(self, team: Team) -> Bool {
+  claim result == has_five_laps(self, team)
+
   @ring.any(spot => spot is some(frog) and frog.team == team and frog.laps >= laps_to_win)
 }
 
 fn Position.has_won(self, team: Team) -> Bool {
+  claim result == is_won_by(self, team)
+
   @has_won_race(team) or @frog_count(team.opponent()) < fewest_frogs
 }
 
 pub fn Position.winner(self) -> Team? {
+  claim if result is some(team) { is_won_by(self, team) }
+  claim (result is not none) == (is_won_by(self, :green) or is_won_by(self, :red))
+
   if @has_won(:green) { :green } else if @has_won(:red) { :red } else { none }
 }
 
-pub fn Position.is_over(self) -> Bool { @winner() is not none }
+pub fn Position.is_over(self) -> Bool {
+  claim result == (is_won_by(self, :green) or is_won_by(self, :red))
+
+  @winner() is not none
+}
 
 // Returns why a vault isn't allowed, supposing that the game is still going.
 fn Position.obstacle(self, move: Move) -> Refusal? {

@@ -1,3 +1,5 @@
+import random
+import ./model
 import ./notation { parse_position }
 
 test "every vault matches a frog that walks it a step at a time" {
@@ -43,4 +45,14 @@ test "five laps by one frog win, and a team's laps don't add up" {
   start = Position { ..parse_position("1 2 / 10+3 17+4"), to_move: :red }
   expect start.after(Move { from: 10, over: 17 }).winner() is none
   expect start.after(Move { from: 17, over: each(1, 10) }).winner() == :red
+}
+
+test "a game ends just when the plain model says so, and with the same winner" (seed: Int) {
+  var position = model.random_position(seed, quiet_moves: 0), rng = random.new(seed)
+  while rng.choice(position.moves()) is some(move) {
+    position = position.after(move)
+    expect position.winner() == model.winner_within(position, 0)
+  }
+
+  expect position.winner() == position.to_move.opponent()
 }
