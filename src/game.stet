@@ -47,7 +47,12 @@ pub type Game {
     old @announcement is none or @announcement == old @announcement
   }
 
-pub fn Game.new(position: Position, computer: Team?) -> Game { Game { position, computer } }
+pub fn Game.new(position: Position, computer: Team?) -> Game {
+  claim result.position == position and result.computer == computer
+  claim result.moves_played == 0 and result.announcement is none
+
+  Game { position, computer }
+}
 
 pub fn Game.is_computers_turn(self) -> Bool {
   not @position.is_over() and @computer == @position.to_move
@@ -55,7 +60,7 @@ pub fn Game.is_computers_turn(self) -> Bool {
 
 // Plays a person's move, or fails with a Refusal.
 pub fn Game.play(edit self, move: Move) {
-  require not @is_computers_turn()
+  proved require not @is_computers_turn()
 
   claim succeeds == (old @position).allows(move)
   claim if succeeds { is_one_move_on(old self, move, self) } else { self == old self }
@@ -68,9 +73,10 @@ pub fn Game.play(edit self, move: Move) {
 pub data ComputerTurn { move: Move, hunt: Report? }
 
 pub fn Game.play_computer(edit self, level: Level) -> ComputerTurn {
-  require @is_computers_turn()
+  proved require @is_computers_turn()
 
   claim is_one_move_on(old self, result.move, self)
+  claim not @is_computers_turn()
 
   hunt: Report? = if @rest_of_win is none {
     proof_search.hunt(@position, level.budget)

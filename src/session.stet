@@ -45,16 +45,32 @@ pub type Session {
   last_win_found: Announcement? = none,  // This may be either team's.
   history: List<Snapshot> = [],
 }
+  // Undo never goes back to the computer's turn, or changes its team.
+  claim every earlier in @history {
+    not earlier.game.is_computers_turn() and earlier.game.computer == @game.computer
+  }
+
+// The computer owes no move, so either the game is over or a person can play.
+pub spec fn awaits_player(session: Session) -> Bool { not session.game.is_computers_turn() }
 
 pub fn Session.new(position: Position, computer: Team?, level: Level) -> Session {
   Session { first_position: position, game: Game(position, computer), level }
 }
 
 // Call this before `respond`, since it makes the first move if that's the computer's.
-pub fn Session.greet(edit self) -> Text { "{rules_text}\n\n{hint}\n" + @start() }
+pub fn Session.greet(edit self) -> Text {
+  claim awaits_player(self)
+
+  "{rules_text}\n\n{hint}\n" + @start()
+}
 
 // Returns none if the player quits.
 pub fn Session.respond(edit self, line: Str) -> Text? {
+  proved require awaits_player(self)
+
+  // Whatever is typed, the turn comes back to the player.
+  claim awaits_player(self)
+
   command = line.lower_ascii()
   if notation.parse_move(command) is some(move) { return @play(move) }
   match command.words().list() {
@@ -103,10 +119,10 @@ fn Session.undo(edit self) -> Text {
 }
 
 fn Session.play(edit self, move: Move) -> Text {
+  proved require awaits_player(self)
+
   snapshot = Snapshot { game: @game, last_win_found: @last_win_found }
   position = @game.position
-
-  // allow(slow-guard): Checking whose turn it is only scans the ring.
   @game.play(move) catch reason { return "{display.refusal_text(reason, position, move)}\n" }
   @history.push(snapshot)
 
@@ -122,11 +138,11 @@ fn Session.play(edit self, move: Move) -> Text {
 }
 
 fn Session.computer_turn(edit self) -> Text {
+  proved require @game.is_computers_turn()
+
   position = @game.position
   moves_played = @game.moves_played
   name = position.to_move.title
-
-  // allow(slow-guard): Checking whose turn it is only scans the ring.
   turn = @game.play_computer(@level)
   played = "{display.numbered_move(@game.moves_played, position, turn.move)}\n"
   report = turn.hunt else return played
