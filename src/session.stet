@@ -50,10 +50,18 @@ pub type Session {
     not earlier.game.is_computers_turn() and earlier.game.computer == @game.computer
   }
 
+  // No command changes the computer's level or its team.
+  claim every method {
+    @level == old @level and @game.computer == old @game.computer
+  }
+
 // The computer owes no move, so either the game is over or a person can play.
 pub spec fn awaits_player(session: Session) -> Bool { not session.game.is_computers_turn() }
 
 pub fn Session.new(position: Position, computer: Team?, level: Level) -> Session {
+  claim result.game.position == position and result.game.computer == computer
+  claim result.level == level
+
   Session { first_position: position, game: Game(position, computer), level }
 }
 
@@ -111,7 +119,19 @@ fn Session.start_opening(edit self, word: Str) -> Text {
   }
 }
 
+// Says that a snapshot holds the session's game and the win that `proof` would show.
+spec fn is_snapshot_of(session: Session, snapshot: Snapshot) -> Bool {
+  snapshot.game == session.game and snapshot.last_win_found == session.last_win_found
+}
+
 fn Session.undo(edit self) -> Text {
+  // It goes back to just how things stood before the player's last move, if there was one.
+  claim if (old @history).last() is some(earlier) {
+    is_snapshot_of(self, earlier) and old @history == @history + [earlier]
+  } else {
+    self == old self
+  }
+
   earlier = @history.pop() else return "There's no move of yours to take back.\n"
   @game = earlier.game
   @last_win_found = earlier.last_win_found
@@ -120,6 +140,15 @@ fn Session.undo(edit self) -> Text {
 
 fn Session.play(edit self, move: Move) -> Text {
   proved require awaits_player(self)
+
+  // An allowed move can be undone, and a refused one changes nothing.
+  claim if (old @game).position.allows(move) {
+    @history.last() is some(earlier)
+      and is_snapshot_of(old self, earlier)
+      and @history == old @history + [earlier]
+  } else {
+    self == old self
+  }
 
   snapshot = Snapshot { game: @game, last_win_found: @last_win_found }
   position = @game.position

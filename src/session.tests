@@ -96,6 +96,29 @@ test "undo takes back a blunder, along with the announcement that it led to" {
   expect session == against_red("1 2 / 17 18+4")
 }
 
+test "undo keeps a win that was found before the move, and drops one that was found after it" {
+  var session = Session(notation.parse_position("2 5 9 / 3 6 18"), none, :frog)
+  _ = session.say("hunt")
+  first_proof = session.say("proof")
+  expect first_proof[0] == "Before move 1:"
+
+  _ = session.say("2 3")
+  _ = session.say("hunt")
+  expect session.say("proof")[0] == "Before move 2:"
+  _ = session.say("undo")
+  expect session.say("proof") == first_proof
+}
+
+test "undo keeps an announcement that was made before the move" {
+  var session = Session(notation.parse_position("2 5 9 / 3 6 18"), :green, :frog)
+  _ = session.greet()
+  announced = copy session
+  _ = session.say(as_typed(each(announced.game.position.moves())))
+  _ = session.say("undo")
+  expect session == announced
+  expect session.say("proof")[1].starts_with("Green wins by move 7. ")
+}
+
 test "a new game keeps nothing of the old one" {
   var session = against_red("1 2 / 17 18+4")
   _ = session.say("1 2")
@@ -104,6 +127,28 @@ test "a new game keeps nothing of the old one" {
   expect session == against_red("1 2 / 17 18+4")
   _ = session.say("new 2")
   expect session == against_red("0 8 9 18 / 5 6 14 15")
+}
+
+test "a new game keeps the computer's level and team" {
+  (computer, level) = (each<Team?>(:green, :red, none), each(Level.all))
+  var session = Session(notation.parse_position("1 2 / 4 7"), computer, level)
+  _ = session.greet()
+  first = copy session
+  _ = session.say("2 1")
+  _ = session.say("new")
+  expect session == first
+}
+
+test "another opening keeps them too, and is where the next new game starts" {
+  var session = Session(openings.position(1), :green, :tadpole)
+  _ = session.greet()
+  said = session.say("new 2")
+  expect said[1].starts_with("Green's hunt for a forced win: unknown (stopped after 3")
+
+  var fresh = Session(openings.position(2), :green, :tadpole)
+  _ = fresh.greet()
+  expect session == fresh
+  expect session.say("new") == said
 }
 
 type Step = allowed_move(u8) | any_move(Move) | proof(List<Move>) | undo | new | noise(Text)
