@@ -1,5 +1,6 @@
 import ./model
 import ./notation { parse_position }
+import ./openings
 
 // Tries every pair of meridians at each of the defender's turns, and returns how many games that
 // made.
@@ -56,4 +57,11 @@ test "a refused move leaves the game as it was" {
   var game = copy start
   expect game.play(Move { from: 1, over: 4 }) fails :lands_on_teammate
   expect game == start
+}
+
+test "with no forced win, the computer looks as far ahead as its level says" {
+  (level, depth) = each((Level.tadpole, 1), (Level.frog, 3))
+  position = openings.position(each(1..=4))
+  var game = Game(position, :green)
+  expect game.play_computer(level).move == lookahead.best_move(position, depth)
 }

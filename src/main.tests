@@ -17,6 +17,35 @@ test "the computer moves first when it's Green" with scenarios {
   })
 }
 
+test "the level sets how far the computer hunts, in a new game too" with scenarios {
+  (option, budget) = each(("--level tadpole", 300), ("--level frog", 20_000), ("", 20_000))
+  scenarios.run(main, autostart: false, () => {
+    output = run_command("--computer green {option}", input: "new\nnew 2\n").stdout
+    hunts = output.lines().filter_map(positions_hunted)
+    expect hunts.size == 3 and hunts.all(positions => budget <= positions < budget + 4 * 7)
+  })
+}
+
+fn positions_hunted(line: Str) -> Int? {
+  rest = try line.strip_prefix("Green's hunt for a forced win: unknown (stopped after ")
+  rest.trim_suffix(" positions).").replace(",", "").to_int()
+}
+
+test "the computer is Red unless it's told otherwise" with scenarios {
+  scenarios.run(main, autostart: false, () => {
+    by_default = run_command("--level tadpole", input: "1 5\n")
+    expect by_default.stdout.contains("\n1. Green: 1 over 5 to 9\nRed's hunt for a forced win: ")
+    expect run_command("--level tadpole --computer red --opening 1", input: "1 5\n") == by_default
+  })
+}
+
+test "a position overrides an opening" with scenarios {
+  scenarios.run(main, autostart: false, () => {
+    output = run_command(`--opening 2 --position "1 2 / 4 7"`, input: "1 4\n").stdout
+    expect output.contains("\n1. Green: 1 over 4 to 7, capture\n")
+  })
+}
+
 test "a bad option exits with 2" with scenarios {
   scenarios.run(main, autostart: false, () => {
     for arguments in ["--level toad", "--opening 0", "--opening 9", "--computer blue"] {

@@ -14,3 +14,13 @@ for opening in 1 2 3 4 5 6 7 8; do
   echo hunt | "$PROGRAM" --opening "$opening" > out
   grep -q '^The hunt for a forced win: unknown (stopped after 2,000,0.. positions)' out
 done
+
+# The bullfrog hunts that far too.
+"$PROGRAM" --computer green --level bullfrog < /dev/null > out
+grep -q "^Green's hunt for a forced win: unknown (stopped after 2,000,0.. positions)" out
+
+# Input that can't be read exits with 1.
+status=0
+"$PROGRAM" < . > out 2> err || status=$?
+test "$status" -eq 1
+grep -q '^leapfrog: ' err
