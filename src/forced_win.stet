@@ -110,7 +110,7 @@ pub fn ForcedWin.after(self, move: Move) -> ForcedWin? {
   ForcedWin { winner: @winner, position, plan: branch.rest }
 }
 
-proof fn winning_plan_forces_win(plan: Plan, team: Team, position: Position, moves: Int) {
+pub proof fn winning_plan_forces_win(plan: Plan, team: Team, position: Position, moves: Int) {
   require is_winning(plan, team, position), moves >= plan.length
   decreases plan.length
 

@@ -1,5 +1,5 @@
 // A game in progress, and the computer's promise to win it.
-import ./forced_win { ForcedWin }
+import ./forced_win { ForcedWin, can_force_win, winning_plan_forces_win }
 import ./lookahead
 import ./proof_search { Report }
 import ./rules { Move, Position, Team }
@@ -24,7 +24,13 @@ pub type Game {
   pub readonly moves_played: Size = 0,
   pub readonly announcement: Announcement? = none,
   rest_of_win: ForcedWin? = none,
+
+  // The position before each move, so that a claim can say when a win was found. It isn't
+  // ProofOnly, since tests couldn't then compare games.
+  pub readonly earlier_positions: List<Position> = [],
 }
+  claim @earlier_positions.size == @moves_played
+
   // After an announcement, either the computer has won, or there's still time for it to.
   claim if @announcement is some(announced) {
     if @position.is_over() {
@@ -33,6 +39,8 @@ pub type Game {
       @moves_played < announced.deadline()
     }
   }
+
+  claim if @announcement is some(announced) { announced.win.winner == @computer }
 
   // That holds because it always has a plan that fits the time that's left.
   claim (@announcement is none) == (@rest_of_win is none)
@@ -46,6 +54,30 @@ pub type Game {
   claim every method {
     old @announcement is none or @announcement == old @announcement
   }
+
+// Says that the game really stood at a win's position after the number of moves that it counts
+// from.
+pub spec fn is_dated_rightly(found: Announcement, game: Game) -> Bool {
+  (game.earlier_positions + [game.position]).get(found.moves_played) == found.win.position
+}
+
+// Says that a win can be forced from where the game stands now, by the move that it names.
+pub spec fn can_be_delivered(found: Announcement, game: Game) -> Bool {
+  can_force_win(found.win.winner, game.position, found.deadline() - game.moves_played)
+}
+
+pub proof fn announcement_stays_true(game: Game) {
+  claim if game.announcement is some(announced) { can_be_delivered(announced, game) }
+
+  if game.announcement is some(announced) and game.rest_of_win is some(rest) {
+    winning_plan_forces_win(
+      rest.plan,
+      rest.winner,
+      game.position,
+      announced.deadline() - game.moves_played,
+    )
+  }
+}
 
 pub fn Game.new(position: Position, computer: Team?) -> Game {
   claim result.position == position and result.computer == computer
@@ -78,6 +110,17 @@ pub fn Game.play_computer(edit self, level: Level) -> ComputerTurn {
   claim is_one_move_on(old self, result.move, self)
   claim not @is_computers_turn()
 
+  // It hunts until it has announced a win, and announces just the wins that it finds for itself.
+  claim (result.hunt is none) == (old @announcement is not none)
+  claim if result.hunt?.verdict is some(:forced(win)) { win.position == old @position }
+  claim if result.hunt is some(report) {
+    if report.verdict is :forced(win) and win.winner == @computer {
+      @announcement == Announcement { win, moves_played: old @moves_played }
+    } else {
+      @announcement is none
+    }
+  }
+
   hunt: Report? = if @rest_of_win is none {
     proof_search.hunt(@position, level.budget)
   } else {
@@ -103,6 +146,7 @@ pub spec fn is_one_move_on(earlier: Game, move: Move, later: Game) -> Bool {
   earlier.position.allows(move)
     and later.position == earlier.position.after(move)
     and later.moves_played == earlier.moves_played + 1
+    and later.earlier_positions == earlier.earlier_positions + [earlier.position]
     and later.computer == earlier.computer
 }
 
@@ -113,6 +157,7 @@ fn Game.advance(edit self, move: Move) {
   claim is_one_move_on(old self, move, self)
 
   if @rest_of_win is some(rest) { @rest_of_win = rest.after(move) }
+  @earlier_positions.push(@position)
   @position = @position.after(move)
   @moves_played += 1
 }

@@ -10,12 +10,23 @@ fn ending_count(plan: Plan) -> Int {
 
 // The loser plays `defenses` first, and then whatever holds out longest against the plan.
 pub fn show(announced: Announcement, defenses: [Move]) -> Text {
+  // Whatever the defense, the moves that it shows are allowed, and none comes after the move that
+  // was named. The only result that it shows is the promised win.
+  claim before display.numbered_move(shown_number, shown_from, shown_move) {
+    shown_from.allows(shown_move) and announced.moves_played < shown_number <= announced.deadline()
+  }
+
+  claim before display.status(end) { end.winner() == announced.win.winner }
+
   var win = announced.win, number: Int = announced.moves_played, untried = defenses
   var text = "Before move {number + 1}:\n\n{display.board(win.position)}\n"
   text += "{win.winner.title} wins by move {announced.deadline()}. "
   text += "The proof has {ending_count(win.plan).with_noun("line", "lines")} of play.\n"
 
   while not win.position.is_over() {
+    invariant win.winner == announced.win.winner
+    invariant announced.moves_played <= number <= announced.deadline() - win.plan.length
+
     position = win.position
     var move = win.next_move(), note = ""
     if position.to_move != win.winner {

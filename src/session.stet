@@ -1,6 +1,9 @@
 // The conversation with the player. It takes lines and returns whole lines, and uses no ports.
 import ./display
-import ./game { Announcement, Game, Level }
+import ./forced_win { can_force_win }
+import ./game {
+  Announcement, Game, Level, announcement_stays_true, can_be_delivered, is_dated_rightly,
+}
 import ./notation
 import ./openings
 import ./proof_search
@@ -45,6 +48,9 @@ pub type Session {
   last_win_found: Announcement? = none,  // This may be either team's.
   history: List<Snapshot> = [],
 }
+  claim has_right_proof(@game, @last_win_found)
+  claim every earlier in @history { has_right_proof(earlier.game, earlier.last_win_found) }
+
   // Undo never goes back to the computer's turn, or changes its team.
   claim every earlier in @history {
     not earlier.game.is_computers_turn() and earlier.game.computer == @game.computer
@@ -54,6 +60,13 @@ pub type Session {
   claim every method {
     @level == old @level and @game.computer == old @game.computer
   }
+
+// The win that `proof` shows comes from this game, and counts its moves as the game did. Once the
+// computer has announced a win, it's that one.
+spec fn has_right_proof(game: Game, shown: Announcement?) -> Bool {
+  (if shown is some(found) { is_dated_rightly(found, game) })
+    and (game.announcement is none or shown == game.announcement)
+}
 
 // The computer owes no move, so either the game is over or a person can play.
 pub spec fn awaits_player(session: Session) -> Bool { not session.game.is_computers_turn() }
@@ -169,6 +182,20 @@ fn Session.play(edit self, move: Move) -> Text {
 fn Session.computer_turn(edit self) -> Text {
   proved require @game.is_computers_turn()
 
+  // It tells the player of an announcement as it makes it, with the move that the game holds it to.
+  // Otherwise it admits to a win that its opponent really has, or says unknown.
+  spec team = (old @game).position.to_move
+  claim if old @game.announcement is none {
+    if @game.announcement is some(announced) {
+      result.starts_with("{team.title} announces a forced win, by move {announced.deadline()} ")
+    } else {
+      result.starts_with("{team.title}'s hunt for a forced win: unknown ")
+        or (result.starts_with("{team.title} has found a forced win for {team.opponent().title}.")
+          and @last_win_found is some(found)
+          and can_force_win(team.opponent(), old @game.position, found.win.plan.length))
+    }
+  }
+
   position = @game.position
   moves_played = @game.moves_played
   name = position.to_move.title
@@ -190,6 +217,15 @@ fn Session.computer_turn(edit self) -> Text {
 
 // The player's hunts get the largest budget, whatever the computer's level is.
 fn Session.hunt(edit self) -> Text {
+  // It says unknown, or names a team and a move by which that team really can force a win.
+  claim @game.position.is_over()
+    or result.starts_with("The hunt for a forced win: unknown ")
+    or (@last_win_found is some(found)
+      and result.starts_with("{found.win.winner.title} can force a win by move {found.deadline()}.")
+      and can_be_delivered(found, @game))
+  claim @game == old @game
+
+  proof announcement_stays_true(@game)
   if @game.position.is_over() { return @prompt() }
   if @game.announcement is some(announced) { return found_text(announced) }
 

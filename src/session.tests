@@ -87,6 +87,27 @@ test "a hunt finds a win for either team, and leaves the game alone" {
   expect session.say("hunt") == ["Green can force a win by move 1. Type \"proof\" to see how."]
 }
 
+test "in the middle of a game, a hunt and its proof count moves from the start" {
+  var session = Session(notation.parse_position("1 2 / 17 18+4"), none, :frog)
+  _ = session.say("1 2")
+  _ = session.say("17 18")
+  expect session.say("hunt") == ["Red can force a win by move 4. Type \"proof\" to see how."]
+
+  shown = session.say("proof")
+  expect shown[0] == "Before move 3:" and shown[1].starts_with("Red wins by move 4. ")
+  expect shown[2].starts_with("  3. Green: ") and shown[3].starts_with("  4. Red: ")
+}
+
+test "in the middle of a game, the proof of an announcement names the same move as it did" {
+  var session = against_red("1 2 / 17 18+4")
+  expect session.say("1 2").has("Red announces a forced win, by move 2 at the latest.")
+  expect session.say("proof")[..3] == [
+    "Before move 2:",
+    "Red wins by move 2. The proof has 1 line of play.",
+    "  2. Red: 18 over 2 to 5, +1 lap",
+  ]
+}
+
 test "undo takes back a blunder, along with the announcement that it led to" {
   var session = against_red("1 2 / 17 18+4")
   expect session.say("undo") == ["There's no move of yours to take back."]
