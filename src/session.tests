@@ -34,6 +34,21 @@ test "a refused move or a stray line is explained, and costs no turn" {
   expect session.game.moves_played == 0
 }
 
+test "moves, board, rules and help print what they say, and change nothing" {
+  var session = against_red("1 7 / 4 12")
+  expect session.say("moves") == [
+    "  1 over 7 to 13",
+    "  1 over 12 to 4, +1 lap, capture",
+    "  7 over 1 to 14, +1 lap",
+    "  7 over 12 to 17",
+    "Green to move.",
+  ]
+  expect session.respond("board") == "\n{display.board(session.game.position)}\nGreen to move.\n"
+  expect session.say("rules")[0] == "LEAPFROG AROUND THE WORLD"
+  expect session.say("help").last() == "quit     leave"
+  expect session == against_red("1 7 / 4 12")
+}
+
 test "two people take turns" {
   var session = Session(notation.parse_position("1 2 / 4 12"), none, :frog)
   expect session.say("1 2") == ["1. Green: 1 over 2 to 3", "Red to move."]

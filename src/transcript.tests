@@ -1,0 +1,82 @@
+// Plays whole games, and holds the program to its word. These tests go by the printed text, as a
+// player would, and count the moves for themselves.
+import random
+import ./game { Level }
+import ./model
+import ./rules { Move, Position, Team }
+import ./session { Session }
+
+data Promise { made_after: Int, by_move: Int }
+
+// What a player knows from reading the replies.
+type Listener { position: Position, computer: Team, moves_heard: Int = 0, promise: Promise? = none }
+
+fn Listener.hear(edit self, reply: Str) {
+  name = if @computer == :green { "Green" } else { "Red" }
+  for line in reply.lines() {
+    if line.strip_prefix("{name} announces a forced win, by move ") is some(rest) {
+      expect @promise is none
+      @promise = Promise { made_after: @moves_heard, by_move: number_in(rest.cut(' ').0) }
+    } else if line.words().list() is [number, team, from, "over", over, "to", landing, ..] {
+      move = Move { from: number_in(from), over: number_in(over) }
+      @moves_heard += 1
+      expect number == "{@moves_heard}."
+      expect team == if @position.to_move == :green { "Green:" } else { "Red:" }
+      expect number_in(landing) == (2 * move.over - move.from).floor_mod(19)
+      @position = @position.after(move)
+    }
+  }
+}
+
+fn number_in(word: Str) -> Int {
+  word.trim_chars(ascii_set(".,")).to_int() else panic("no number")
+}
+
+fn reply_to(edit session: Session, line: Str) -> Text {
+  session.respond(line) else panic("the session ended")
+}
+
+// Plays at random against the computer, and returns what was promised.
+fn play_and_listen(seed: Int, computer: Team, level: Level) -> Promise? {
+  start = model.random_position(seed, quiet_moves: 2)
+  var session = Session(start, computer, level), listener = Listener { position: start, computer }
+  var rng = random.new(seed), reply = session.greet()
+  listener.hear(reply)
+  while rng.choice(listener.position.moves()) is some(move) {
+    expect reply.ends_with("\n{computer.opponent().title} to move.\n")
+    if listener.promise is some(promise) {
+      expect reply_to(edit session, "hunt")
+        .starts_with("{computer.title} can force a win by move {promise.by_move}.")
+    }
+
+    reply = reply_to(edit session, "{move.from} {move.over}")
+    listener.hear(reply)
+  }
+
+  winner = model.winner_within(listener.position, 0) else panic("the game stopped early")
+  expect reply.contains("\n{winner.title} wins, ")
+  promise = try listener.promise
+  expect winner == computer and listener.moves_heard <= promise.by_move
+
+  // The proof starts where the promise was made, and its longest defense lasts to the named move.
+  shown = reply_to(edit session, "proof")
+  expect shown.starts_with("Before move {promise.made_after + 1}:\n")
+  expect shown.contains("\n{computer.title} wins by move {promise.by_move}. ")
+  [.., last_move, ending] = shown.lines() else panic("the proof is too short")
+  expect last_move.starts_with("  {promise.by_move}. {computer.title}: ")
+  expect ending.starts_with("  {computer.title} wins, ")
+  promise
+}
+
+test "what the player is told comes true" (seed: Int, computer: Team) {
+  _ = play_and_listen(seed, computer, :tadpole)
+}
+
+test "that includes long wins that are announced in the middle of a game" {
+  promises = List.filled_by(40, seed => play_and_listen(seed, Team.all[seed % 2], :frog))
+  long_and_late = promises.count(made => {
+    made is some(promise) and promise.made_after >= 2 and promise.by_move >= promise.made_after + 5
+  })
+
+  expect long_and_late > 0
+}
