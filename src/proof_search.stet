@@ -1,6 +1,9 @@
 // Proof-number search. It grows a game tree at whichever leaf would do most to settle the root.
-import ./forced_win { Branch, ForcedWin, Plan, can_force_win }
-import ./rules { Move, Position, Team }
+part search_tree
+
+import ./endings { nobody_is_ever_stuck }
+import ./forced_win { Branch, ForcedWin, Plan, can_force_win, is_winning }
+import ./rules { Move, Position, Team, most_moves }
 
 pub type Verdict = forced(ForcedWin) | unknown
 
@@ -8,6 +11,10 @@ pub type Verdict = forced(ForcedWin) | unknown
 pub data Report { verdict: Verdict, positions: Int }
 
 const infinite = Int.max_value()
+
+// Estimates stop growing here, so that no sum of them can overflow or be taken for infinite. That's
+// several times what the largest search can reach.
+const most_work = 1 << 40
 
 // `proof` estimates the work that's left to show that the team to move wins, and `disproof` the
 // work to show that it loses. There are no draws.
@@ -35,7 +42,11 @@ fn Node.is_settled(self) -> Bool { @is_won() or @is_lost() }
 type Deadline { team: Team, moves: Int }
 
 // The root is the first node, and each node's children are next to each other.
-type Tree { nodes: List<Node> = [], deadline: Deadline? }
+type Tree {
+  nodes: List<Node> = [],
+  deadline: Deadline?,
+  places: ProofOnly<List<Place>> = proof_only([]),
+}
 
 fn Tree.children(self, at: Int) -> [Node] {
   node = @nodes[at]
@@ -43,6 +54,9 @@ fn Tree.children(self, at: Int) -> [Node] {
 }
 
 fn Tree.new_leaf(self, move: Move?, position: Position, depth: Int) -> Node {
+  claim has_sound_numbers(result) and is_sound_leaf(result, position, @deadline)
+  claim result.move == move and result.first_child == 0 and result.child_count == 0
+
   team = position.to_move
   if position.winner() is some(winner) { return Node.settled(move, winner == team) }
   if @deadline is some(deadline) and depth >= deadline.moves {
@@ -58,33 +72,97 @@ fn Tree.new_leaf(self, move: Move?, position: Position, depth: Int) -> Node {
 
 // A team with more frogs takes far more work to beat. In trials, this estimate settled short wins
 // with a half to a sixth of the positions that starting every leaf at 1 did.
-fn work_to_beat(team: Team, position: Position) -> Int { position.frog_count(team).pow(8) }
+fn work_to_beat(team: Team, position: Position) -> Int {
+  claim if not position.is_over() { 0 < result <= most_work }
+
+  position.frog_count(team).pow(8)
+}
 
 fn Tree.expand(edit self, at: Int, position: Position, depth: Int) {
-  @nodes[at].first_child = u32(@nodes.size)
-  for move in position.moves() {
-    child = @new_leaf(move, position.after(move), depth + 1)
-    @nodes.push(child)
-    @nodes[at].child_count += 1
-    if child.is_lost() { break }  // One winning move is enough.
+  proved require is_open(self, at, position, depth) and @nodes[at].child_count == 0
+
+  claim is_sound(self, at) and has_grown(old self, self)
+  claim @nodes[at].child_count > 0 and not @nodes[at].is_settled()
+  claim @nodes[..at] == (old @nodes)[..at]
+
+  proof nobody_is_ever_stuck(position)
+  first = @nodes.size
+  moves = position.moves()
+  for index, move in moves {
+    invariant @nodes.size == first + index and @places.size == @nodes.size
+    invariant @nodes[..first] == old @nodes and @places[..first] == old @places
+    invariant every child in first..@nodes.size {
+      is_child(@nodes[child], @places[child], at, @places[at])
+        and @nodes[child].move == moves[child - first]
+        and @nodes[child].first_child == 0
+        and @nodes[child].child_count == 0
+        and has_sound_numbers(@nodes[child])
+        and is_sound_leaf(@nodes[child], @places[child].position, @deadline)
+    }
+
+    next = position.after(move)
+    leaf = @new_leaf(move, next, depth + 1)
+    @nodes.push(leaf)
+    @places = proof_only(@places + [Place { position: next, depth: depth + 1, parent: at }])
+    if leaf.is_lost() { break }  // One winning move is enough.
+  }
+
+  @nodes[at].first_child = u32(first)
+  @nodes[at].child_count = u16(@nodes.size - first)
+
+  prove is_linked(@nodes, @places, at)
+  prove every other in 0..first { is_linked(@nodes, @places, other) }
+  prove every other in 0..first {
+    other == at or is_up_to_date(@nodes, @places, @deadline, other)
   }
 }
 
 // A team wins if any move leaves its opponent lost, and loses if they all leave it winning.
 fn Tree.update_numbers(edit self, at: Int) {
+  proved require is_sound(self, at) and 0 <= at < @nodes.size
+  proved require @nodes[at].child_count > 0 and not @nodes[at].is_settled()
+
+  claim is_sound(self, @places[at].parent)
+  claim @nodes.size == old @nodes.size and @places == old @places and @deadline == old @deadline
+  claim @nodes[..at] == (old @nodes)[..at]
+
   proof = @nodes[@most_proving_child(at)].disproof
-  disproof = if proof == 0 { infinite } else { @children(at).sum(child => child.proof) }
+  disproof = if proof == 0 {
+    infinite
+  } else {
+    min(@children(at).sum(child => child.proof), most_work)
+  }
+
   @nodes[at].proof = proof
   @nodes[at].disproof = disproof
+
+  prove has_sound_numbers(@nodes[at])
+  prove is_up_to_date(@nodes, @places, @deadline, at)
+  prove every other in 0..@nodes.size { is_linked(@nodes, @places, other) }
 }
 
 fn Tree.most_proving_child(self, at: Int) -> Int {
+  proved require is_linked(@nodes, @places, at) and @nodes[at].child_count > 0
+
+  spec first = @nodes[at].first_child
+  claim first <= result < first + @nodes[at].child_count
+  claim every child in first..first + @nodes[at].child_count {
+    @nodes[result].disproof <= @nodes[child].disproof
+  }
+
   index = @children(at).find_min_by(child => child.disproof) else panic("nobody is ever stuck")
   @nodes[at].first_child + index
 }
 
 // Expands the most-proving leaf below a node, and updates the nodes on the way back up.
 fn Tree.grow(edit self, at: Int, position: Position, depth: Int) {
+  proved require is_open(self, at, position, depth)
+  decreases @nodes.size - at
+
+  claim terminates
+  claim is_sound(self, @places[at].parent) and has_grown(old self, self)
+  claim @nodes[..at] == (old @nodes)[..at]
+
   if @nodes[at].child_count == 0 {
     @expand(at, position, depth)
   } else {
@@ -99,6 +177,9 @@ fn Tree.move_to(self, child: Int) -> Move { @nodes[child].move else panic("the r
 
 // Reads the winner's plan out of a settled node.
 fn Tree.plan(self, at: Int) -> Plan {
+  proved require is_sound(self, -1) and 0 <= at < @nodes.size
+  decreases @nodes.size - at
+
   var plan = Plan {}
   for index, child in @children(at) {
     if @nodes[at].is_won() and not child.is_lost() { continue }
@@ -114,10 +195,20 @@ fn Tree.plan(self, at: Int) -> Plan {
 // A deadline that's missed says nothing about the real game, so its verdict is unknown too.
 fn search(position: Position, budget: Int, deadline: Deadline?) -> Report {
   claim if result.verdict is :forced(win) { win.position == position }
+  claim terminates
+  claim 1 <= result.positions <= max(budget, 1) + most_moves
+  claim if deadline is none and result.verdict is :unknown { result.positions >= budget }
 
-  var tree = Tree { deadline }
+  var tree = Tree { deadline, places: proof_only([Place { position, depth: 0, parent: -1 }]) }
   tree.nodes.push(tree.new_leaf(none, position, 0))
-  while not tree.nodes[0].is_settled() and tree.nodes.size < budget { tree.grow(0, position, 0) }
+  while not tree.nodes[0].is_settled() and tree.nodes.size < budget {
+    invariant is_sound(tree, -1) and tree.deadline == deadline
+    invariant 1 <= tree.nodes.size <= max(budget, 1) + most_moves
+    invariant tree.places[0] == Place { position, depth: 0, parent: -1 }
+    decreases budget + most_moves - tree.nodes.size
+
+    tree.grow(0, position, 0)
+  }
 
   root = tree.nodes[0]
   unknown = Report { verdict: :unknown, positions: tree.nodes.size }
@@ -137,8 +228,15 @@ pub fn hunt(position: Position, budget: Int) -> Report {
     win.position == position and can_force_win(win.winner, position, win.plan.length)
   }
 
+  // It ends, at most one expansion past its budget, and only gives up once the budget is spent.
+  claim terminates
+  claim result.positions <= max(budget, 1) + most_moves
+  claim if result.verdict is :unknown { result.positions >= budget }
+
   var report = search(position, budget, none)
   while report.verdict is :forced(win) and win.plan.length > 2 and report.positions < budget {
+    decreases budget + most_moves - report.positions
+
     deadline = Deadline { team: win.winner, moves: win.plan.length - 2 }
     quicker = search(position, budget - report.positions, deadline)
     report.positions += quicker.positions

@@ -3,7 +3,8 @@
 pub const meridian_count = 19
 pub const laps_to_win = 5
 pub const most_frogs = 4
-pub const fewest_frogs = 2  // A team with fewer than this has lost.
+pub const most_moves = meridian_count * meridian_count  // A move is a pair of meridians.
+pub const fewest_frogs = 2                              // A team with fewer than this has lost.
 
 // Meridians are numbered eastward, and the date line lies between the last one and 0.
 pub type Meridian = Int where 0 <= it < meridian_count
@@ -123,15 +124,20 @@ pub fn Position.allows(self, move: Move) -> Bool {
 
 pub fn Position.moves(self) -> List<Move> {
   claim every move: Move { result.has(move) == @allows(move) }
+  claim result.size <= most_moves
 
   var moves = List<Move>()
   if @is_over() { return moves }
   for from in 0..meridian_count {
+    invariant moves.size <= from * meridian_count
+
     if not @has_frog(@to_move, from) { continue }
     for over in 0..meridian_count {
       invariant every move: Move {
         moves.has(move) == (@allows(move) and (move.from, move.over) < (from, over))
       }
+
+      invariant moves.size <= from * meridian_count + over
 
       move = Move { from, over }
       if @obstacle(move) is none { moves.push(move) }
