@@ -10,6 +10,9 @@ pub type Verdict = forced(ForcedWin) | unknown
 // `positions` is how many the search looked at.
 pub data Report { verdict: Verdict, positions: Int }
 
+// Nodes are numbered by a u32.
+const largest_budget = u32.max_value() - most_moves
+
 const infinite = Int.max_value()
 
 // Estimates stop growing here, so that no sum of them can overflow or be taken for infinite. That's
@@ -50,7 +53,7 @@ type Tree {
 
 fn Tree.children(self, at: Int) -> [Node] {
   node = @nodes[at]
-  @nodes[node.first_child..node.first_child + node.child_count]
+  @nodes[node.first_child..Int(node.first_child) + node.child_count]
 }
 
 fn Tree.new_leaf(self, move: Move?, position: Position, depth: Int) -> Node {
@@ -81,6 +84,7 @@ fn work_to_beat(team: Team, position: Position) -> Int {
 fn Tree.expand(edit self, at: Int, position: Position, depth: Int) {
   proved require is_open(self, at, position, depth) and @nodes[at].child_count == 0
 
+  claim never panics
   claim is_sound(self, at) and has_grown(old self, self)
   claim @nodes[at].child_count > 0 and not @nodes[at].is_settled()
   claim @nodes[..at] == (old @nodes)[..at]
@@ -122,6 +126,7 @@ fn Tree.update_numbers(edit self, at: Int) {
   proved require is_sound(self, at) and 0 <= at < @nodes.size
   proved require @nodes[at].child_count > 0 and not @nodes[at].is_settled()
 
+  claim never panics
   claim is_sound(self, @places[at].parent)
   claim @nodes.size == old @nodes.size and @places == old @places and @deadline == old @deadline
   claim @nodes[..at] == (old @nodes)[..at]
@@ -159,6 +164,7 @@ fn Tree.grow(edit self, at: Int, position: Position, depth: Int) {
   proved require is_open(self, at, position, depth)
   decreases @nodes.size - at
 
+  claim never panics except ["deep recursion"]
   claim terminates
   claim is_sound(self, @places[at].parent) and has_grown(old self, self)
   claim @nodes[..at] == (old @nodes)[..at]
@@ -178,10 +184,33 @@ fn Tree.move_to(self, child: Int) -> Move { @nodes[child].move else panic("the r
 // Reads the winner's plan out of a settled node.
 fn Tree.plan(self, at: Int) -> Plan {
   proved require is_sound(self, -1) and 0 <= at < @nodes.size
+  proved require @nodes[at].is_settled()
   decreases @nodes.size - at
 
+  // The plan beats every defense, unless it's for the team that only outlasted a deadline.
+  spec position = @places[at].position
+  spec winner = winner_at(@nodes[at], position)
+  claim if @deadline?.team != winner.opponent() { is_winning(result, winner, position) }
+  claim result.length < @nodes.size - at
+  claim never panics except ["deep recursion"]
+
   var plan = Plan {}
+  spec first = @nodes[at].first_child
   for index, child in @children(at) {
+    invariant plan.length < @nodes.size - at
+    invariant every branch in plan.branches {
+      position.allows(branch.move)
+        and branch.rest.length < plan.length
+        and (@deadline?.team == winner.opponent()
+          or is_winning(branch.rest, winner, position.after(branch.move)))
+    }
+
+    invariant every done in first..first + index {
+      if @nodes[at].is_lost() or @nodes[done].is_lost() {
+        any branch in plan.branches { @nodes[done].move == branch.move }
+      }
+    }
+
     if @nodes[at].is_won() and not child.is_lost() { continue }
     child_at = @nodes[at].first_child + index
     rest = @plan(child_at)
@@ -194,8 +223,11 @@ fn Tree.plan(self, at: Int) -> Plan {
 
 // A deadline that's missed says nothing about the real game, so its verdict is unknown too.
 fn search(position: Position, budget: Int, deadline: Deadline?) -> Report {
+  proved require budget <= largest_budget
+
   claim if result.verdict is :forced(win) { win.position == position }
   claim terminates
+  claim never panics except ["deep recursion"]
   claim 1 <= result.positions <= max(budget, 1) + most_moves
   claim if deadline is none and result.verdict is :unknown { result.positions >= budget }
 
@@ -223,10 +255,15 @@ fn search(position: Position, budget: Int, deadline: Deadline?) -> Report {
 // Hunts for a forced win by either team, and stops once it has looked at `budget` positions. The
 // first win that it finds may dawdle, so it spends what's left on looking for quicker ones.
 pub fn hunt(position: Position, budget: Int) -> Report {
+  proved require budget <= largest_budget
+
   // A win is only reported if it's real. Anything less is unknown.
   claim if result.verdict is :forced(win) {
     win.position == position and can_force_win(win.winner, position, win.plan.length)
   }
+
+  // Every plan that it reads out passes the check, and nothing else in it can fail.
+  claim never panics except ["deep recursion"]
 
   // It ends, at most one expansion past its budget, and only gives up once the budget is spent.
   claim terminates

@@ -73,7 +73,7 @@ spec fn is_sound(tree: Tree, stale: Int) -> Bool {
 
 spec fn is_open(tree: Tree, at: Int, position: Position, depth: Int) -> Bool {
   is_sound(tree, -1)
-    and 0 <= at < tree.nodes.size
+    and 0 <= depth <= at < tree.nodes.size < largest_budget
     and not tree.nodes[at].is_settled()
     and tree.places[at].position == position
     and tree.places[at].depth == depth
