@@ -1,5 +1,7 @@
 // Puts positions and moves into words and pictures.
-import ./rules { Meridian, Move, Position, Refusal, Team, laps_to_win, meridian_count }
+import ./rules {
+  Meridian, Move, Position, Refusal, Team, has_both_teams, laps_to_win, meridian_count,
+}
 
 // The ring runs clockwise from the date line at the top. Each row has a meridian on either side,
 // this far from the middle, and the odd one out is at the bottom.
@@ -13,13 +15,21 @@ fn symbol(position: Position, at: Meridian) -> Text {
 }
 
 fn standing(position: Position, team: Team) -> Text {
+  proved require has_both_teams(position)
+
+  claim never panics
+
   frogs = position.ring.filter_map(spot => spot).filter(frog => frog.team == team)
+  prove any spot in position.ring { spot is some(frog) and frog.team == team }
+  prove frogs.size > 0
   most_laps = frogs.map(frog => frog.laps).max() else panic("a team's last frog is never captured")
   count = frogs.size.with_noun("frog", "frogs")
   "{team.title.pad_end(5)}  {count.pad_end(7)}  {most_laps}/{laps_to_win} laps"
 }
 
 pub fn board(position: Position) -> Text {
+  proved require has_both_teams(position)
+
   var picture = "date | line -->".pad_start(middle + 10) + "\n"
   for east, half_width in half_widths {
     west = meridian_count - 1 - east

@@ -2,7 +2,7 @@
 import ./forced_win { ForcedWin, can_force_win, winning_plan_forces_win }
 import ./lookahead
 import ./proof_search { Report }
-import ./rules { Move, Position, Team }
+import ./rules { Move, Position, Team, has_both_teams }
 
 // `budget` is how many positions it hunts through for a forced win, and `depth` is how many moves
 // it looks ahead if it finds none.
@@ -30,6 +30,7 @@ pub type Game {
   pub readonly earlier_positions: List<Position> = [],
 }
   claim @earlier_positions.size == @moves_played
+  claim has_both_teams(@position)
 
   // After an announcement, either the computer has won, or there's still time for it to.
   claim if @announcement is some(announced) {
@@ -80,6 +81,8 @@ pub proof fn announcement_stays_true(game: Game) {
 }
 
 pub fn Game.new(position: Position, computer: Team?) -> Game {
+  proved require not position.is_over()
+
   claim result.position == position and result.computer == computer
   claim result.moves_played == 0 and result.announcement is none
 
@@ -109,6 +112,8 @@ pub fn Game.play_computer(edit self, level: Level) -> ComputerTurn {
 
   claim is_one_move_on(old self, result.move, self)
   claim not @is_computers_turn()
+  claim terminates
+  claim never panics except ["deep recursion"]
 
   // It hunts until it has announced a win, and announces just the wins that it finds for itself.
   claim (result.hunt is none) == (old @announcement is not none)

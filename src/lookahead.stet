@@ -1,13 +1,20 @@
 // Chooses a move by looking a few moves ahead, for when no forced win has been found.
+import ./endings { nobody_is_ever_stuck }
 import ./rules { Move, Position }
 
 const frog_value = 12
 const win_value = 10_000  // This is more than a ring full of frogs is worth.
 const unbounded = Int.max_value()
 
+// A score can always be negated, to see it from the other team's side.
+type Score = Int where -unbounded <= it
+
 // Guesses how good an unfinished position is for the team to move. Laps are squared because only
 // one frog has to finish, so one with four is worth more than two with two.
 fn estimate(position: Position) -> Int {
+  // No guess outweighs a win or a loss.
+  claim if not position.is_over() { -win_value < result < win_value }
+
   position.ring.sum(spot => {
     frog = spot else return 0
     value = frog_value + Int(frog.laps).pow(2)
@@ -16,7 +23,7 @@ fn estimate(position: Position) -> Int {
 }
 
 // Negamax with alpha-beta pruning. The sooner a loss comes, the worse it scores.
-fn score(position: Position, depth: Int, alpha: Int, beta: Int) -> Int {
+fn score(position: Position, depth: Size, alpha: Score, beta: Score) -> Score {
   // Only the team that just moved can have won.
   if position.is_over() { return -win_value - depth }
   if depth <= 0 { return estimate(position) }
@@ -31,11 +38,12 @@ fn score(position: Position, depth: Int, alpha: Int, beta: Int) -> Int {
 }
 
 // `depth` counts the moves of both teams. Of equally good moves, it picks the first.
-pub fn best_move(position: Position, depth: Int) -> Move {
-  require not position.is_over()
+pub fn best_move(position: Position, depth: Size) -> Move {
+  require not position.is_over(), depth > 0
 
   claim position.allows(result)
 
+  proof nobody_is_ever_stuck(position)
   moves = position.moves()
   var best = moves[0], best_score = -unbounded
   for move in moves {

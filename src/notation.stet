@@ -28,6 +28,8 @@ fn place_frogs(edit position: Position, team: Team, frogs: Str) {
 // Reads Green's frogs and then Red's, as in "1 5+2 / 3 7", where the frog on 5 has two laps. Green
 // is to move.
 pub fn parse_position(text: Str) -> Position {
+  claim if succeeds { not result.is_over() }
+
   (green, some(red)) = text.cut('/') else fail PositionError.no_slash
   var position = Position { ring: [none; meridian_count], to_move: :green }
   place_frogs(edit position, :green, green)

@@ -19,6 +19,8 @@ pub const count = 8
 pub type Number = Int where 1 <= it <= count
 
 pub fn position(number: Number) -> Position {
+  claim not result.is_over()
+
   parse_position(layouts[number - 1]) catch _ { panic("an opening is miswritten") }
 }
 

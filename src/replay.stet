@@ -5,11 +5,16 @@ import ./game { Announcement }
 import ./rules { Move }
 
 fn ending_count(plan: Plan) -> Int {
-  if plan.branches.is_empty() { 1 } else { plan.branches.sum(branch => ending_count(branch.rest)) }
+  if plan.branches.is_empty() { return 1 }
+  var count = 0
+  for branch in plan.branches { count += ending_count(branch.rest) }
+  count
 }
 
 // The loser plays `defenses` first, and then whatever holds out longest against the plan.
 pub fn show(announced: Announcement, defenses: [Move]) -> Text {
+  proved require not announced.win.position.is_over()
+
   // Whatever the defense, the moves that it shows are allowed, and none comes after the move that
   // was named. The only result that it shows is the promised win.
   claim before display.numbered_move(shown_number, shown_from, shown_move) {

@@ -99,6 +99,10 @@ pub fn Position.is_over(self) -> Bool {
   @winner() is not none
 }
 
+pub spec fn has_both_teams(position: Position) -> Bool {
+  position.frog_count(:green) > 0 and position.frog_count(:red) > 0
+}
+
 // Returns why a vault isn't allowed, supposing that the game is still going.
 fn Position.obstacle(self, move: Move) -> Refusal? {
   if not @has_frog(@to_move, move.from) { return :not_own_frog }
@@ -164,6 +168,9 @@ pub fn Position.after(self, move: Move) -> Position {
 
   // A vault never costs a team one of its own frogs.
   claim result.frog_count(@to_move) == @frog_count(@to_move)
+
+  // The game ends before a team's last frog can be captured.
+  claim has_both_teams(result)
 
   var ring = @ring
   jumper = ring[move.from] else panic("an allowed move starts from a frog")

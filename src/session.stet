@@ -48,6 +48,7 @@ pub type Session {
   last_win_found: Announcement? = none,  // This may be either team's.
   history: List<Snapshot> = [],
 }
+  claim not @first_position.is_over()
   claim has_right_proof(@game, @last_win_found)
   claim every earlier in @history { has_right_proof(earlier.game, earlier.last_win_found) }
 
@@ -64,14 +65,17 @@ pub type Session {
 // The win that `proof` shows comes from this game, and counts its moves as the game did. Once the
 // computer has announced a win, it's that one.
 spec fn has_right_proof(game: Game, shown: Announcement?) -> Bool {
-  (if shown is some(found) { is_dated_rightly(found, game) })
-    and (game.announcement is none or shown == game.announcement)
+  (if shown is some(found) {
+    is_dated_rightly(found, game) and not found.win.position.is_over()
+  }) and (game.announcement is none or shown == game.announcement)
 }
 
 // The computer owes no move, so either the game is over or a person can play.
 pub spec fn awaits_player(session: Session) -> Bool { not session.game.is_computers_turn() }
 
 pub fn Session.new(position: Position, computer: Team?, level: Level) -> Session {
+  proved require not position.is_over()
+
   claim result.game.position == position and result.game.computer == computer
   claim result.level == level
 
@@ -81,6 +85,8 @@ pub fn Session.new(position: Position, computer: Team?, level: Level) -> Session
 // Call this before `respond`, since it makes the first move if that's the computer's.
 pub fn Session.greet(edit self) -> Text {
   claim awaits_player(self)
+  claim terminates
+  claim never panics except ["deep recursion"]
 
   "{rules_text}\n\n{hint}\n" + @start()
 }
@@ -91,6 +97,10 @@ pub fn Session.respond(edit self, line: Str) -> Text? {
 
   // Whatever is typed, the turn comes back to the player.
   claim awaits_player(self)
+  claim terminates
+
+  // Each opening is tested, and no plan that fits in memory has enough endings to overflow a count.
+  claim never panics except ["deep recursion", openings.position, replay.ending_count]
 
   command = line.lower_ascii()
   if notation.parse_move(command) is some(move) { return @play(move) }
@@ -120,6 +130,8 @@ fn Session.start(edit self) -> Text {
 }
 
 fn Session.restart(edit self, position: Position) -> Text {
+  proved require not position.is_over()
+
   self = Session(position, @game.computer, @level)
   @start()
 }
