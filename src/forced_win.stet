@@ -88,6 +88,10 @@ pub fn ForcedWin.next_move(self) -> Move {
   require not @position.is_over()
 
   claim @position.allows(result) and @plan.branches.any(branch => branch.move == result)
+  claim any chosen in @plan.branches {
+    chosen.move == result
+      and every other in @plan.branches { other.rest.length <= chosen.rest.length }
+  }
 
   longest = @plan.branches.max_by(branch => branch.rest.length) else panic("a plan ended early")
   longest.move

@@ -11,3 +11,23 @@ test "within its depth, it never misses a win or walks into a loss" {
   next = position.after(best_move(position, depth))
   expect model.winner_within(next, depth - 1) == model.winner_within(position, depth)
 }
+
+// Negamax with no pruning.
+fn plain_score(position: Position, depth: Int) -> Int {
+  if position.is_over() { return -win_value - depth }
+  if depth == 0 { return estimate(position) }
+  position.moves().map(move => -plain_score(position.after(move), depth - 1)).max()
+    else panic("no move")
+}
+
+test "pruning never changes its choice, which is the first of the best moves" {
+  position = model.random_position(each(0..40), quiet_moves: 2)
+  depth = each(1..=3)
+  plain_choice = position.moves().min_by(move => plain_score(position.after(move), depth - 1))
+  expect best_move(position, depth) == plain_choice
+}
+
+test "it counts frogs, and values laps more when one frog has them all" {
+  expect estimate(parse_position("1 2 3 / 4 7")) == frog_value
+  expect estimate(parse_position("1+4 2 / 4+2 7+2")) > 0
+}
