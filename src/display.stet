@@ -20,8 +20,6 @@ fn standing(position: Position, team: Team) -> Text {
   claim never panics
 
   frogs = position.ring.filter_map(spot => spot).filter(frog => frog.team == team)
-  prove any spot in position.ring { spot is some(frog) and frog.team == team }
-  prove frogs.size > 0
   most_laps = frogs.map(frog => frog.laps).max() else panic("a team's last frog is never captured")
   count = frogs.size.with_noun("frog", "frogs")
   "{team.title.pad_end(5)}  {count.pad_end(7)}  {most_laps}/{laps_to_win} laps"

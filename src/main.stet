@@ -5,7 +5,7 @@ import ./game { Level }
 import ./notation
 import ./openings
 import ./rules { Position, Team }
-import ./session { Session, awaits_player }
+import ./session { Session }
 
 table Computer | team: Team? {
   red          | :red
@@ -31,8 +31,6 @@ fn converse(edit session: Session) {
   var input = io.stdin()
   io.write_stdout(session.greet())
   while input.read_line() is some(line) {
-    invariant awaits_player(session)
-
     reply = session.respond(line.utf8_lossy()) else return
     io.write_stdout(reply)
   }

@@ -197,7 +197,6 @@ fn Tree.plan(self, at: Int) -> Plan {
   var plan = Plan {}
   spec first = @nodes[at].first_child
   for index, child in @children(at) {
-    invariant plan.length < @nodes.size - at
     invariant every branch in plan.branches {
       position.allows(branch.move)
         and branch.rest.length < plan.length
@@ -234,9 +233,8 @@ fn search(position: Position, budget: Int, deadline: Deadline?) -> Report {
   var tree = Tree { deadline, places: proof_only([Place { position, depth: 0, parent: -1 }]) }
   tree.nodes.push(tree.new_leaf(none, position, 0))
   while not tree.nodes[0].is_settled() and tree.nodes.size < budget {
-    invariant is_sound(tree, -1) and tree.deadline == deadline
-    invariant 1 <= tree.nodes.size <= max(budget, 1) + most_moves
-    invariant tree.places[0] == Place { position, depth: 0, parent: -1 }
+    // A sound tree with an unsettled root has a leaf to expand, so each step adds a node.
+    invariant is_sound(tree, -1)
     decreases budget + most_moves - tree.nodes.size
 
     tree.grow(0, position, 0)

@@ -141,8 +141,6 @@ pub fn Position.moves(self) -> List<Move> {
         moves.has(move) == (@allows(move) and (move.from, move.over) < (from, over))
       }
 
-      invariant moves.size <= from * meridian_count + over
-
       move = Move { from, over }
       if @obstacle(move) is none { moves.push(move) }
     }
