@@ -32,6 +32,9 @@ pub type Game {
   claim @earlier_positions.size == @moves_played
   claim has_both_teams(@position)
 
+  // The computer only announces its own wins.
+  claim if @announcement is some(announced) { announced.win.winner == @computer }
+
   // After an announcement, either the computer has won, or there's still time for it to.
   claim if @announcement is some(announced) {
     if @position.is_over() {
@@ -40,8 +43,6 @@ pub type Game {
       @moves_played < announced.deadline()
     }
   }
-
-  claim if @announcement is some(announced) { announced.win.winner == @computer }
 
   // That holds because it always has a plan that fits the time that's left.
   claim (@announcement is none) == (@rest_of_win is none)

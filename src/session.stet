@@ -71,7 +71,9 @@ spec fn has_right_proof(game: Game, shown: Announcement?) -> Bool {
 }
 
 // The computer owes no move, so either the game is over or a person can play.
-pub spec fn awaits_player(session: Session) -> Bool { not session.game.is_computers_turn() }
+pub spec fn awaits_player(session: Session) -> Bool {
+  session.game.position.is_over() or session.game.computer != session.game.position.to_move
+}
 
 pub fn Session.new(position: Position, computer: Team?, level: Level) -> Session {
   proved require not position.is_over()
@@ -174,6 +176,9 @@ fn Session.play(edit self, move: Move) -> Text {
   } else {
     self == old self
   }
+
+  // No move gets the computer out of its promise.
+  claim old @game.announcement is none or @game.announcement == old @game.announcement
 
   snapshot = Snapshot { game: @game, last_win_found: @last_win_found }
   position = @game.position
