@@ -50,22 +50,48 @@ To watch it announce a win and show it:
 
 ## How far you can trust it
 
-Proved:
+Proved, of the rules:
 - A frog lands on the exact reflection of its starting point, with exactly the laps that it flew. It
   replaces an enemy there, and disturbs no other frog.
 - A frog never lands on a teammate. Until the game ends, every other vault by the team to move is
   allowed.
+- A game is won just when a frog has five laps or a team is down to one frog, and by the right team.
+  Nobody loses by their own vault.
 - Every game ends, and nobody is left without a move before someone has won.
+
+Proved, of forced wins:
+- A search reports a real forced win, or else "unknown". It always ends, at most 361 positions past
+  its budget, and only says "unknown" once the budget is spent.
 - Once the computer has announced a win, the announcement stands for the rest of the game (unless you
   undo it). No defense can win, or keep the game going past the move that was named.
+- The words of the announcement name that team and that move. When `hunt` names a team and a move,
+  that team can force a win by then, from where the game stands. When the computer says that you
+  have a forced win, you had one before its move.
+- The win that `proof` shows comes from this game, and is dated by the move at which it was found.
+  After an announcement, it's the announced one. Whatever defense you try, its moves are allowed,
+  none is numbered past the named move, and the only result that it shows is that win.
 
-Checked on every search: the proof-number search itself isn't proved. Each win that it proposes is
-replayed against every defense, by a check that is proved, and the program would stop rather than
-report a false one. The only other answer that a search can give is "unknown".
+Proved, of a session:
+- Whatever you type, the reply gets finished, and then it's a person's turn or the game is over.
+- Working out a reply doesn't crash. In particular, every plan that the search makes passes the check
+  against all defenses, which still runs.
+- A refused move changes nothing. `undo` restores the game, and the win that `proof` shows, as they
+  were before your last move.
+- No command changes the computer's level or its team.
+
+Where the proofs stop:
+- They don't say how long a reply takes, or that there's enough memory and stack for it.
+- Two crashes are left out: a miswritten opening (all eight are tested), and a proof with more lines
+  of play than 64 bits can count. Both are checked at run time.
+- The claims about words are about the pieces of a reply. That those pieces are put together and
+  printed is only tested, by playing whole games from the printed text.
 
 Only tested:
-- That the search does find wins, compared with plain minimax, and stops at its budget.
-- Which team has won a position, which the proofs above take as given.
-- The lookahead's choice of move, reading commands, undo, and all that's printed, including the
-  wording of an announcement and the replay of a proof.
-- That the program doesn't crash or hang.
+- That the search finds short wins within its budget, and the quickest ones, compared with plain
+  minimax.
+- The lookahead's choice of move, compared with plain negamax. That the move is allowed is proved.
+- That each option reaches the game, each level gets its budget, and each typed line runs the right
+  command. The tadpole's and the frog's depth of lookahead are tested, but not the bullfrog's.
+- That `new` starts from the right position and keeps nothing else of the old game.
+- All other text, including the board, the teams' names, the numbers on moves and a proof's heading.
+- Reading the command line and the input, writing the output, and the exit codes.
