@@ -240,7 +240,9 @@ fn Session.hunt(edit self) -> Text {
     or (@last_win_found is some(found)
       and result.starts_with("{found.win.winner.title} can force a win by move {found.deadline()}.")
       and can_be_delivered(found, @game))
-  claim @game == old @game
+
+  // It leaves the game alone, and what `undo` goes back to.
+  claim @game == old @game and @history == old @history
 
   proof announcement_stays_true(@game)
   if @game.position.is_over() { return @prompt() }

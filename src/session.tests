@@ -145,6 +145,22 @@ test "undo keeps a win that was found before the move, and drops one that was fo
   expect session.say("proof") == first_proof
 }
 
+test "undo takes back one move at a time, whatever was asked in between" {
+  var session = Session(notation.parse_position("2 5 9 / 3 6 18"), none, :frog)
+  var earlier = List<Session>()
+  for move in ["9 6", "18 2", "3 2", "5 6"] {
+    for question in ["hunt", "proof", "moves", "board"] { _ = session.say(question) }
+    earlier.push(session)
+    _ = session.say(move)
+  }
+
+  expect session.game.moves_played == 4
+  while earlier.pop() is some(expected) {
+    _ = session.say("undo")
+    expect session == expected
+  }
+}
+
 test "undo keeps an announcement that was made before the move" {
   var session = Session(notation.parse_position("2 5 9 / 3 6 18"), :green, :frog)
   _ = session.greet()
