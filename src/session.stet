@@ -165,6 +165,14 @@ fn Session.undo(edit self) -> Text {
   @view()
 }
 
+// Says that the game stands at `position`, or one vault on from it if the computer had to move.
+spec fn is_answered(position: Position, game: Game) -> Bool {
+  if position.is_over() or game.computer != position.to_move { return game.position == position }
+  any answer: Move {
+    position.allows(answer) and game.position == position.after(answer)
+  }
+}
+
 fn Session.play(edit self, move: Move) -> Text {
   proved require awaits_player(self)
 
@@ -175,6 +183,11 @@ fn Session.play(edit self, move: Move) -> Text {
       and @history == old @history + [earlier]
   } else {
     self == old self
+  }
+
+  // The vault that was asked for is played. Nothing else moves, apart from the computer's answer.
+  claim if (old @game).position.allows(move) {
+    is_answered((old @game).position.after(move), @game)
   }
 
   // No move gets the computer out of its promise.

@@ -50,6 +50,8 @@ fn play_and_listen(seed: Int, computer: Team, level: Level) -> Promise? {
     }
 
     reply = reply_to(edit session, "{move.from} {move.over}")
+    expect reply.cut_text(": ").1 is some(rest)
+      and rest.starts_with("{move.from} over {move.over} to ")
     listener.hear(reply)
   }
 
