@@ -23,6 +23,17 @@ pub fn show(announced: Announcement, defenses: [Move]) -> Text {
 
   claim before display.status(end) { end.winner() == announced.win.winner }
 
+  // They make one game, which starts where the win was found.
+  claim before display.numbered_move(shown_number, shown_from, _) {
+    (display.numbered_move never called
+        and shown_number == announced.moves_played + 1
+        and shown_from == announced.win.position)
+      or (last display.numbered_move(last_number, last_from, last_move) returned _
+        and shown_number == last_number + 1
+        and last_from.allows(last_move)
+        and shown_from == last_from.after(last_move))
+  }
+
   var win = announced.win, number: Int = announced.moves_played, untried = defenses
   var text = "Before move {number + 1}:\n\n{display.board(win.position)}\n"
   text += "{win.winner.title} wins by move {announced.deadline()}. "
@@ -31,6 +42,13 @@ pub fn show(announced: Announcement, defenses: [Move]) -> Text {
   while not win.position.is_over() {
     invariant win.winner == announced.win.winner
     invariant announced.moves_played <= number <= announced.deadline() - win.plan.length
+    invariant (display.numbered_move never called
+        and number == announced.moves_played
+        and win.position == announced.win.position)
+      or (last display.numbered_move(last_number, last_from, last_move) returned _
+        and number == last_number
+        and last_from.allows(last_move)
+        and win.position == last_from.after(last_move))
 
     position = win.position
     var move = win.next_move(), note = ""

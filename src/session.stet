@@ -275,6 +275,8 @@ fn found_text(found: Announcement) -> Text {
 }
 
 fn Session.show_proof(self, arguments: Str) -> Text {
+  claim before replay.show(shown, _) { @last_win_found == shown }
+
   found = @last_win_found else return "No forced win has been found in this game.\n"
   defenses = notation.parse_moves(arguments)
     else return "Put commas between the loser's moves, as in \"proof 1 5, 9 3\".\n"
