@@ -19,6 +19,9 @@ done
 "$PROGRAM" --computer green --level bullfrog < /dev/null > out
 grep -q "^Green's hunt for a forced win: unknown (stopped after 2,000,0.. positions)" out
 
+# It then looks six moves ahead. Every other depth from one to seven picks another vault here.
+grep -qx '1. Green: 8 over 1 to 13, +1 lap' out
+
 # Input that can't be read exits with 1.
 status=0
 "$PROGRAM" < . > out 2> err || status=$?
