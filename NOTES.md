@@ -2,6 +2,11 @@
 
 ## Open questions about the spec
 The brief leaves these open. Each has the answer that the program uses today.
+- **Must the computer deliver a win that the player's `hunt` finds for it?** Not today: `hunt` is
+  only advice, and the computer goes on at its own level. So with `--opening 2`, typing `8 5` and
+  `hunt` prints "Red can force a win by move 12", and yet `9 5`, `1 14` and `8 5` then beat Red. If
+  that counts as announcing a win, the computer should take up the plan. The price is that asking
+  for advice could make even the tadpole play perfectly.
 - **What earns a lap?** Frogs always vault east, and earn a lap each time that they cross the date
   line between meridians 18 and 0. So a vault as long as the world always earns one or two, and a
   short one earns one only if it wraps. No position can repeat, so no rule for draws is needed.

@@ -44,6 +44,8 @@ green frog with two laps.
 
 The computer hunts forced wins by proof-number search, through 300, 20,000 or 2,000,000 positions
 according to its level. If that doesn't finish, it says "unknown" and just looks a few moves ahead.
+Only a win that it *announces* is a promise. Your own `hunt` always gets the largest search, and the
+computer doesn't use what that finds, so it may miss a win that `hunt` says its team can force.
 To watch it announce a win and show it:
 
     echo proof | tmp/main --computer green --position "2 5 9 / 3 6 18"
@@ -68,15 +70,16 @@ Proved, of forced wins:
   that team can force a win by then, from where the game stands. When the computer says that you
   have a forced win, you had one before its move.
 - The win that `proof` shows comes from this game, and is dated by the move at which it was found.
-  After an announcement, it's the announced one. Whatever defense you try, its moves are allowed,
-  none is numbered past the named move, and the only result that it shows is that win.
+  After an announcement, it's the announced one. Whatever defense you try, it shows one game of
+  allowed moves from there, which doesn't go past the named move or end in any other result.
 
 Proved, of a session:
 - Whatever you type, the reply gets finished, and then it's a person's turn or the game is over.
 - Working out a reply doesn't crash. In particular, every plan that the search makes passes the check
   against all defenses, which still runs.
-- A refused move changes nothing. `undo` restores the game, and the win that `proof` shows, as they
-  were before your last move.
+- An allowed vault is played, and nothing else moves but the computer's answer. A refused one
+  changes nothing.
+- `undo` restores the game, and the win that `proof` shows, as they were before your last move.
 - No command changes the computer's level or its team.
 
 Where the proofs stop:
@@ -87,11 +90,12 @@ Where the proofs stop:
   printed is only tested, by playing whole games from the printed text.
 
 Only tested:
-- That the search finds short wins within its budget, and the quickest ones, compared with plain
-  minimax.
+- That the search finds wins of up to four moves, and the quickest ones, compared with plain
+  minimax. It can miss a longer win, or name a later move than it needs to.
 - The lookahead's choice of move, compared with plain negamax. That the move is allowed is proved.
-- That each option reaches the game, each level gets its budget, and each typed line runs the right
-  command. The tadpole's and the frog's depth of lookahead are tested, but not the bullfrog's.
+- That each option reaches the game, and each level gets its budget and its depth of lookahead.
+- That each typed line is read as the right command or vault, and that `proof` plays the defense
+  that you typed.
 - That `new` starts from the right position and keeps nothing else of the old game.
 - All other text, including the board, the teams' names, the numbers on moves and a proof's heading.
 - Reading the command line and the input, writing the output, and the exit codes.
