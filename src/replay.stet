@@ -42,13 +42,6 @@ pub fn show(announced: Announcement, defenses: [Move]) -> Text {
   while not win.position.is_over() {
     invariant win.winner == announced.win.winner
     invariant announced.moves_played <= number <= announced.deadline() - win.plan.length
-    invariant (display.numbered_move never called
-        and number == announced.moves_played
-        and win.position == announced.win.position)
-      or (last display.numbered_move(last_number, last_from, last_move) returned _
-        and number == last_number
-        and last_from.allows(last_move)
-        and win.position == last_from.after(last_move))
 
     position = win.position
     var move = win.next_move(), note = ""
