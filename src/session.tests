@@ -102,6 +102,96 @@ test "a hunt finds a win for either team, and leaves the game alone" {
   expect session.say("hunt") == ["Green can force a win by move 1. Type \"proof\" to see how."]
 }
 
+test "the computer delivers the win that a hunt finds for it, by the plan that proof shows" {
+  set_time_limit(120s)
+  var session = Session(openings.position(2), :red, :frog)
+  _ = session.say("8 5")
+  expect session.say("hunt") == [
+    "Red can force a win by move 12. Type \"proof\" to see how.",
+    "Red announces a forced win, by move 12 at the latest.",
+  ]
+
+  shown = session.say("proof 9 5, 1 14, 18 8, 0 13, 7 5")
+  var said = List<Text>()
+  for move in ["9 5", "1 14", "18 8", "0 13", "7 5"] { said += session.say(move) }
+  expect said.filter(line => line != "Green to move.") == [
+    "3. Green: 9 over 5 to 1, +2 laps",
+    "4. Red: 6 over 0 to 13, +1 lap",
+    "5. Green: 1 over 14 to 8, +1 lap",
+    "6. Red: 2 over 5 to 8, capture",
+    "7. Green: 18 over 8 to 17, +1 lap",
+    "8. Red: 8 over 13 to 18",
+    "9. Green: 0 over 13 to 7, +1 lap",
+    "10. Red: 14 over 13 to 12, +2 laps",
+    "11. Green: 7 over 5 to 3, +2 laps",
+    "12. Red: 12 over 5 to 17, +1 lap, capture",
+    "Red wins, since Green is down to one frog!",
+    "Type \"new\" to play again, or \"undo\" to go back.",
+    "Type \"proof\" to see why it was forced.",
+  ]
+  for line in said {
+    if line.contains(". Red: ") { expect shown.has("  {line}") }
+  }
+}
+
+// Red can force a win by move 4, which the tadpole doesn't find by itself.
+const lost_for_green = "10 12 / 7+1 11+2 17+2"
+
+test "a hunt announces the computer's win once, at every level" {
+  var session = Session(notation.parse_position(lost_for_green), :red, each(Level.all))
+  found = "Red can force a win by move 4. Type \"proof\" to see how."
+  expect session.say("hunt") == [found, "Red announces a forced win, by move 4 at the latest."]
+  expect session.say("hunt") == [found]
+  expect session.say("10 12")
+    == ["1. Green: 10 over 12 to 14", "2. Red: 17 over 11 to 5, +2 laps", "Green to move."]
+  expect session.say("hunt") == [found]
+  expect session.say("12 5") == [
+    "3. Green: 12 over 5 to 17, +1 lap",
+    "4. Red: 5 over 11 to 17, capture",
+    "Red wins, since Green is down to one frog!",
+    "Type \"new\" to play again, or \"undo\" to go back.",
+    "Type \"proof\" to see why it was forced.",
+  ]
+}
+
+test "undo keeps what a hunt announced before the move, and takes back what it announced after" {
+  set_time_limit(120s)
+  var session = Session(openings.position(2), :red, :frog)
+  _ = session.say("8 5")
+  _ = session.say("hunt")
+  for _ in 0..2 {
+    expect session.say("9 5")
+      == ["3. Green: 9 over 5 to 1, +2 laps", "4. Red: 6 over 0 to 13, +1 lap", "Green to move."]
+    _ = session.say("undo")
+  }
+
+  _ = session.say("undo")
+  expect session.say("proof") == ["No forced win has been found in this game."]
+  _ = session.say("8 5")
+  expect session.say("9 5")[1..3] == [
+    "Red's hunt for a forced win: unknown (stopped after 20,001 positions).",
+    "4. Red: 2 over 1 to 0, +2 laps, capture",
+  ]
+}
+
+test "a hunt is no move to undo, and a new game forgets what it announced" {
+  var session = Session(notation.parse_position(lost_for_green), :red, :tadpole)
+  expect session.say("hunt").last() == "Red announces a forced win, by move 4 at the latest."
+  expect session.say("undo") == ["There's no move of yours to take back."]
+  _ = session.say("new")
+  expect session.say("10 12")[1..3] == [
+    "Red's hunt for a forced win: unknown (stopped after 308 positions).",
+    "2. Red: 11 over 7 to 3, +2 laps",
+  ]
+}
+
+test "a hunt announces nothing when two people play" {
+  var session = Session(notation.parse_position(lost_for_green), none, :tadpole)
+  expect session.say("hunt") == ["Red can force a win by move 4. Type \"proof\" to see how."]
+  expect session.say("10 12") == ["1. Green: 10 over 12 to 14", "Red to move."]
+  expect session.say("11 7") == ["2. Red: 11 over 7 to 3, +2 laps", "Green to move."]
+}
+
 test "in the middle of a game, a hunt and its proof count moves from the start" {
   var session = Session(notation.parse_position("1 2 / 17 18+4"), none, :frog)
   _ = session.say("1 2")
