@@ -52,6 +52,10 @@ pub type Session {
   claim has_right_proof(@game, @last_win_found)
   claim every earlier in @history { has_right_proof(earlier.game, earlier.last_win_found) }
 
+  // The player is never shown a win for the computer that the game doesn't hold it to.
+  claim is_kept(@game, @last_win_found)
+  claim every earlier in @history { is_kept(earlier.game, earlier.last_win_found) }
+
   // Undo never goes back to the computer's turn, or changes its team.
   claim every earlier in @history {
     not earlier.game.is_computers_turn() and earlier.game.computer == @game.computer
@@ -68,6 +72,11 @@ spec fn has_right_proof(game: Game, shown: Announcement?) -> Bool {
   (if shown is some(found) {
     is_dated_rightly(found, game) and not found.win.position.is_over()
   }) and (game.announcement is none or shown == game.announcement)
+}
+
+// Says that if a win is the computer's, it's the one that the computer is bound to deliver.
+spec fn is_kept(game: Game, shown: Announcement?) -> Bool {
+  if shown is some(found) and found.win.winner == game.computer { game.announcement == found }
 }
 
 // The computer owes no move, so either the game is over or a person can play.

@@ -3,20 +3,39 @@
 import random
 import ./game { Level }
 import ./model
+import ./proof_search
 import ./rules { Move, Position, Team }
 import ./session { Session }
 
 data Promise { made_after: Int, by_move: Int }
 
 // What a player knows from reading the replies.
-type Listener { position: Position, computer: Team, moves_heard: Int = 0, promise: Promise? = none }
+type Listener {
+  position: Position,
+  computer: Team,
+  moves_heard: Int = 0,
+  promise: Promise? = none,
+  has_heard_announcement: Bool = false,
+}
+
+// Any words that name a move for the computer's win are a promise, and it never changes.
+fn Listener.hear_promise(edit self, by_move: Int) {
+  promise = @promise else Promise { made_after: @moves_heard, by_move }
+  expect promise.by_move == by_move
+  @promise = promise
+}
 
 fn Listener.hear(edit self, reply: Str) {
   name = if @computer == :green { "Green" } else { "Red" }
   for line in reply.lines() {
     if line.strip_prefix("{name} announces a forced win, by move ") is some(rest) {
+      expect not @has_heard_announcement
+      @has_heard_announcement = true
+      @hear_promise(number_in(rest.cut(' ').0))
+    } else if line.strip_prefix("{name} can force a win by move ") is some(rest) {
+      @hear_promise(number_in(rest.cut(' ').0))
+    } else if line.starts_with("{name}'s hunt ") or line.starts_with("{name} has found ") {
       expect @promise is none
-      @promise = Promise { made_after: @moves_heard, by_move: number_in(rest.cut(' ').0) }
     } else if line.words().list() is [number, team, from, "over", over, "to", landing, ..] {
       move = Move { from: number_in(from), over: number_in(over) }
       @moves_heard += 1
@@ -36,11 +55,20 @@ fn reply_to(edit session: Session, line: Str) -> Text {
   session.respond(line) else panic("the session ended")
 }
 
+// What the player types before a move.
+type Detour = nothing | hunt | undo | new
+
+// A hunt that ends as unknown takes seconds, so test/run.sh tries those.
+fn is_quick_to_hunt(position: Position) -> Bool {
+  proof_search.hunt(position, Level.frog.budget).verdict is :forced(_)
+}
+
 // Plays at random against the computer, and returns what was promised.
-fn play_and_listen(seed: Int, computer: Team, level: Level) -> Promise? {
+fn play_and_listen(seed: Int, computer: Team, level: Level, detours: [Detour] = []) -> Promise? {
   start = model.random_position(seed, quiet_moves: 2)
   var session = Session(start, computer, level), listener = Listener { position: start, computer }
   var rng = random.new(seed), reply = session.greet()
+  var before_moves = List<Listener>(), detours_left = detours
   listener.hear(reply)
   while rng.choice(listener.position.moves()) is some(move) {
     expect reply.ends_with("\n{computer.opponent().title} to move.\n")
@@ -49,6 +77,28 @@ fn play_and_listen(seed: Int, computer: Team, level: Level) -> Promise? {
         .starts_with("{computer.title} can force a win by move {promise.by_move}.")
     }
 
+    detour = detours_left.first() else :nothing
+    if not detours_left.is_empty() { detours_left = detours_left[1..] }
+    match detour {
+      :nothing => {}
+      :hunt => if is_quick_to_hunt(listener.position) {
+        listener.hear(reply_to(edit session, "hunt"))
+      }
+      :undo => if before_moves.pop() is some(earlier) {
+        reply = reply_to(edit session, "undo")
+        listener = earlier
+        continue
+      }
+      :new => {
+        reply = reply_to(edit session, "new")
+        listener = Listener { position: start, computer }
+        listener.hear(reply)
+        before_moves.clear()
+        continue
+      }
+    }
+
+    before_moves.push(listener)
     reply = reply_to(edit session, "{move.from} {move.over}")
     expect reply.cut_text(": ").1 is some(rest)
       and rest.starts_with("{move.from} over {move.over} to ")
@@ -74,6 +124,15 @@ test "what the player is told comes true" (seed: Int, computer: Team) {
   _ = play_and_listen(seed, computer, :tadpole)
 }
 
+test "it comes true whenever they hunt, undo or start again" (
+  seed: Int,
+  computer: Team,
+  detours: List<Detour>,
+) {
+  set_time_limit(120s)
+  _ = play_and_listen(seed, computer, :tadpole, detours)
+}
+
 test "that includes long wins that are announced in the middle of a game" {
   promises = List.filled_by(40, seed => play_and_listen(seed, Team.all[seed % 2], :frog))
   long_and_late = promises.count(made => {
@@ -81,4 +140,20 @@ test "that includes long wins that are announced in the middle of a game" {
   })
 
   expect long_and_late > 0
+}
+
+test "that includes long wins that a hunt names before the computer has found them" {
+  set_time_limit(120s)
+  hunts = List.filled(20, Detour.hunt)
+  var long_wins = 0
+  for seed in 0..40 {
+    computer = Team.all[seed % 2]
+    promise = play_and_listen(seed, computer, :tadpole, hunts) else continue
+
+    // A promise that's made on the player's turn is an even number of moves from its end.
+    length = promise.by_move - promise.made_after
+    if length % 2 == 0 and length >= 6 { long_wins += 1 }
+  }
+
+  expect long_wins > 0
 }
