@@ -2,11 +2,6 @@
 
 ## Open questions about the spec
 The brief leaves these open. Each has the answer that the program uses today.
-- **Must the computer deliver a win that the player's `hunt` finds for it?** Not today: `hunt` is
-  only advice, and the computer goes on at its own level. So with `--opening 2`, typing `8 5` and
-  `hunt` prints "Red can force a win by move 12", and yet `9 5`, `1 14` and `8 5` then beat Red. If
-  that counts as announcing a win, the computer should take up the plan. The price is that asking
-  for advice could make even the tadpole play perfectly.
 - **What earns a lap?** Frogs always vault east, and earn a lap each time that they cross the date
   line between meridians 18 and 0. So a vault as long as the world always earns one or two, and a
   short one earns one only if it wraps. No position can repeat, so no rule for draws is needed.
@@ -20,21 +15,25 @@ The brief leaves these open. Each has the answer that the program uses today.
 2. A frog never lands on a teammate. Every other vault over another frog is allowed.
 3. A vault captures the enemy that it lands on, earns exactly the laps that it flew, and disturbs
    no other frog.
-4. When the computer announces a forced win, it delivers it against any defense, by the move that
-   it named.
+4. Whenever the program says that the computer's team can force a win, in a hunt or on its own turn,
+   the computer wins by the move that was named, against any defense, unless the player undoes that
+   or starts again.
 5. An unfinished search is reported as unknown, and never as a win or a loss.
 6. Every game ends, and has a winner.
+7. A hunt moves no frog, and never changes what `undo` goes back to.
 
 ## Other rules that a player would notice
 - Nothing is random. The same moves at the same level always get the same answers.
 - The computer hunts before each move until it has announced a win, and then follows that plan,
-  even if a poor defense allows a quicker one. The move that it names is a limit, and may not be the
-  soonest possible.
+  even if a poor defense allows a quicker one. The move that it or `hunt` names is a limit, and need
+  not be the soonest possible.
 - If it proves that its opponent can win, it says so and plays on.
 - A search finishes the position that it's expanding, so it may go a few over its budget.
-- `hunt` always gets the bullfrog's budget. After an announcement, it repeats that announcement.
+- `hunt` always gets the bullfrog's budget. After an announcement, it doesn't search, and only
+  names that team and that move again.
 - The "longest" defense in a proof is the one that holds out longest against that plan.
-- `undo` also takes back any announcement or proof that came after the move.
+- `undo` also takes back any announcement or proof that came after the move, even from a `hunt`, and
+  keeps one that came before it. `new` forgets them.
 - Commands ignore case, and blank lines are skipped. A refused move costs no turn.
 - `--position` overrides `--opening`.
 - `quit` or the end of the input exits with 0, a bad option with 2, and failed input or output with 1.

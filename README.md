@@ -44,8 +44,10 @@ green frog with two laps.
 
 The computer hunts forced wins by proof-number search, through 300, 20,000 or 2,000,000 positions
 according to its level. If that doesn't finish, it says "unknown" and just looks a few moves ahead.
-Only a win that it *announces* is a promise. Your own `hunt` always gets the largest search, and the
-computer doesn't use what that finds, so it may miss a win that `hunt` says its team can force.
+Once it finds a win, it announces it, and plays the plan that `proof` shows. Your own `hunt` always
+gets the largest search. If that finds a win for the computer's team, the computer announces it and
+plays it too, at every level, so asking can make even the tadpole unbeatable.
+
 To watch it announce a win and show it:
 
     echo proof | tmp/main --computer green --position "2 5 9 / 3 6 18"
@@ -65,7 +67,9 @@ Proved, of forced wins:
 - A search reports a real forced win, or else "unknown". It always ends, at most 361 positions past
   its budget, and only says "unknown" once the budget is spent.
 - Once the computer has announced a win, the announcement stands for the rest of the game (unless you
-  undo it). No defense can win, or keep the game going past the move that was named.
+  undo it or start again). No defense can win, or keep the game going past the move that was named.
+- Any win for the computer's team that `hunt` names, or that `proof` shows, is the announced one.
+  The hunt that finds it says that it's announced, and a later one only names the move again.
 - The words of the announcement name that team and that move. When `hunt` names a team and a move,
   that team can force a win by then, from where the game stands. When the computer says that you
   have a forced win, you had one before its move.
@@ -80,6 +84,7 @@ Proved, of a session:
 - An allowed vault is played, and nothing else moves but the computer's answer. A refused one
   changes nothing.
 - `undo` restores the game, and the win that `proof` shows, as they were before your last move.
+- `hunt` moves no frog, and doesn't change what `undo` goes back to.
 - No command changes the computer's level or its team.
 
 Where the proofs stop:
@@ -92,6 +97,8 @@ Where the proofs stop:
 Only tested:
 - That the search finds wins of up to four moves, and the quickest ones, compared with plain
   minimax. It can miss a longer win, or name a later move than it needs to.
+- That the computer's winning moves are the very ones that `proof` shows. That they win in time is
+  proved.
 - The lookahead's choice of move, compared with plain negamax. That the move is allowed is proved.
 - That each option reaches the game, and each level gets its budget and its depth of lookahead.
 - That each typed line is read as the right command or vault, and that `proof` plays the defense

@@ -105,6 +105,35 @@ pub fn Game.play(edit self, move: Move) {
   @advance(move)
 }
 
+// Hunts for a forced win by either team, on either's turn. If it finds the computer's, the computer
+// announces that win, and follows its plan from then on.
+pub fn Game.hunt(edit self, level: Level) -> Report {
+  proved require @announcement is none and not @position.is_over()
+
+  claim has_same_moves(old self, self)
+  claim if result.verdict is :forced(win) { win.position == @position }
+  claim if result.verdict is :forced(win) and win.winner == @computer {
+    @announcement == Announcement { win, moves_played: @moves_played }
+  } else {
+    self == old self
+  }
+
+  report = proof_search.hunt(@position, level.budget)
+  if report.verdict is :forced(win) and win.winner == @computer {
+    @announcement = Announcement { win, moves_played: @moves_played }
+    @rest_of_win = win
+  }
+
+  report
+}
+
+pub spec fn has_same_moves(earlier: Game, later: Game) -> Bool {
+  later.position == earlier.position
+    and later.moves_played == earlier.moves_played
+    and later.earlier_positions == earlier.earlier_positions
+    and later.computer == earlier.computer
+}
+
 // `hunt` is none if the computer was already following a forced win.
 pub data ComputerTurn { move: Move, hunt: Report? }
 
@@ -127,17 +156,7 @@ pub fn Game.play_computer(edit self, level: Level) -> ComputerTurn {
     }
   }
 
-  hunt: Report? = if @rest_of_win is none {
-    proof_search.hunt(@position, level.budget)
-  } else {
-    none
-  }
-
-  if hunt?.verdict is some(:forced(win)) and win.winner == @computer {
-    @announcement = Announcement { win, moves_played: @moves_played }
-    @rest_of_win = win
-  }
-
+  hunt: Report? = if @announcement is none { @hunt(level) } else { none }
   move = if @rest_of_win is some(rest) {
     rest.next_move()
   } else {

@@ -40,6 +40,21 @@ test "an announced win is delivered on time against every defense" {
   expect games > 1000 and longest >= 7
 }
 
+test "so is one that a hunt finds on the defender's turn" {
+  set_time_limit(120s)
+  var games = 0, longest = 0
+  for seed in 0..120 {
+    position = model.random_position(seed, quiet_moves: 3)
+    var game = Game(position, position.to_move.opponent())
+    _ = game.hunt(:frog)
+    announced = game.announcement else continue
+    games += play_every_defense(game, announced.deadline())
+    longest = max(longest, announced.deadline())
+  }
+
+  expect games > 1000 and longest >= 6
+}
+
 test "the computer announces nothing when its search is unfinished" {
   var game = Game(parse_position("1 5 8 16 / 3 7 10 18"), :green)
   expect game.play_computer(:tadpole).hunt?.verdict is some(:unknown)

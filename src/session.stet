@@ -2,11 +2,11 @@
 import ./display
 import ./forced_win { can_force_win }
 import ./game {
-  Announcement, Game, Level, announcement_stays_true, can_be_delivered, is_dated_rightly,
+  Announcement, Game, Level, announcement_stays_true, can_be_delivered, has_same_moves,
+  is_dated_rightly,
 }
 import ./notation
 import ./openings
-import ./proof_search
 import ./replay
 import ./rules { Move, Position, Team }
 
@@ -244,7 +244,7 @@ fn Session.computer_turn(edit self) -> Text {
   if report.verdict is :forced(win) { @last_win_found = Announcement { win, moves_played } }
 
   remark = if @game.announcement is some(announced) {
-    "{name} announces a forced win, by move {announced.deadline()} at the latest."
+    announcement_text(announced)
   } else if report.verdict is :forced(win) {
     "{name} has found a forced win for {win.winner.title}. Can you?"
   } else {
@@ -263,20 +263,41 @@ fn Session.hunt(edit self) -> Text {
       and result.starts_with("{found.win.winner.title} can force a win by move {found.deadline()}.")
       and can_be_delivered(found, @game))
 
-  // It leaves the game alone, and what `undo` goes back to.
-  claim @game == old @game and @history == old @history
+  // If that's the computer's team, the game holds it to that move. The hunt that makes the
+  // announcement tells the player so, and a later one only names the move again.
+  claim if not @game.position.is_over() and @game.announcement is some(announced) {
+    team = announced.win.winner.title
+    if old @game.announcement is none {
+      result
+        == found_text(announced)
+          + "{team} announces a forced win, by move {announced.deadline()} at the latest.\n"
+    } else {
+      result == found_text(announced)
+    }
+  }
+
+  // It moves no frog, and leaves alone what `undo` goes back to. All that it can change in the game
+  // is to make the first announcement.
+  claim has_same_moves(old @game, @game) and @history == old @history
+  claim @game == old @game or (old @game.announcement is none and @game.announcement is not none)
 
   proof announcement_stays_true(@game)
   if @game.position.is_over() { return @prompt() }
   if @game.announcement is some(announced) { return found_text(announced) }
 
-  report = proof_search.hunt(@game.position, Level.bullfrog.budget)
+  report = @game.hunt(:bullfrog)
   :forced(win) = report.verdict
     else return "The hunt for a forced win: {display.unknown_text(report.positions)}\n"
 
   found = Announcement { win, moves_played: @game.moves_played }
   @last_win_found = found
-  found_text(found)
+  announced = @game.announcement else return found_text(found)
+  found_text(found) + "{announcement_text(announced)}\n"
+}
+
+fn announcement_text(announced: Announcement) -> Text {
+  name = announced.win.winner.title
+  "{name} announces a forced win, by move {announced.deadline()} at the latest."
 }
 
 fn found_text(found: Announcement) -> Text {

@@ -90,16 +90,20 @@ test "the computer announces a win, delivers it, and shows it afterward" {
   }
 }
 
-test "a hunt finds a win for either team, and leaves the game alone" {
+test "a hunt finds a win for either team, and moves no frog" {
   var session = against_red("1 2 / 17 18+4")
   expect session.say("proof") == ["No forced win has been found in this game."]
-  expect session.say("hunt") == ["Red can force a win by move 2. Type \"proof\" to see how."]
+  expect session.say("hunt") == [
+    "Red can force a win by move 2. Type \"proof\" to see how.",
+    "Red announces a forced win, by move 2 at the latest.",
+  ]
   expect session.say("proof")[1] == "Red wins by move 2. The proof has 6 lines of play."
   expect session.say("proof 1 2 3")[0].starts_with("Put commas between")
-  expect session.game == against_red("1 2 / 17 18+4").game
+  expect session.game.position == session.first_position and session.game.moves_played == 0
 
   session = against_red("1 2 / 4 7")
   expect session.say("hunt") == ["Green can force a win by move 1. Type \"proof\" to see how."]
+  expect session.game == against_red("1 2 / 4 7").game
 }
 
 test "the computer delivers the win that a hunt finds for it, by the plan that proof shows" {
