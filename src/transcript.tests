@@ -16,6 +16,10 @@ type Listener {
   moves_heard: Int = 0,
   promise: Promise? = none,
   has_heard_announcement: Bool = false,
+
+  // The lines for the moves since the promise, and the player's own moves among them.
+  promised_moves: List<Text> = [],
+  defenses: List<Text> = [],
 }
 
 // Any words that name a move for the computer's win are a promise, and it never changes.
@@ -42,6 +46,11 @@ fn Listener.hear(edit self, reply: Str) {
       expect number == "{@moves_heard}."
       expect team == if @position.to_move == :green { "Green:" } else { "Red:" }
       expect number_in(landing) == (2 * move.over - move.from).floor_mod(19)
+      if @promise is not none {
+        @promised_moves.push(line)
+        if @position.to_move != @computer { @defenses.push("{from} {over}") }
+      }
+
       @position = @position.after(move)
     }
   }
@@ -117,6 +126,13 @@ fn play_and_listen(seed: Int, computer: Team, level: Level, detours: [Detour] = 
   [.., last_move, ending] = shown.lines() else panic("the proof is too short")
   expect last_move.starts_with("  {promise.by_move}. {computer.title}: ")
   expect ending.starts_with("  {computer.title} wins, ")
+
+  // Given the same defense, it shows just the moves that were played.
+  replayed =
+    reply_to(edit session, "proof {listener.defenses.join(", ")}").replace("  (your try)", "")
+  expect replayed.contains(
+    " of play.\n  {listener.promised_moves.join("\n  ")}\n  {computer.title} wins, "
+  )
   promise
 }
 
