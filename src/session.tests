@@ -62,6 +62,28 @@ test "nobody moves after a win" {
   expect session.say("2 4") == ["The game is over."]
 }
 
+test "a frog that wins with six laps is said to have six, in a proof too" {
+  var session = against_red("7 8+4 / 1 3")
+  result = "Green wins, with a frog that went around the world 6 times!"
+  expect session.say("hunt") == ["Green can force a win by move 1. Type \"proof\" to see how."]
+  expect session.say("8 7") == [
+    "1. Green: 8 over 7 to 6, +2 laps",
+    result,
+    "Type \"new\" to play again, or \"undo\" to go back.",
+  ]
+  expect session.say("moves") == [result]
+  expect session.respond("board") is some(board) and board.contains(" 6/5 laps ")
+
+  session = against_red("7 8+4 / 4 5")
+  _ = session.say("hunt")
+  expect session.say("proof")[2..] == ["  1. Green: 8 over 4 to 0, +2 laps", "  {result}"]
+}
+
+test "a frog that wins with five laps is said to have five" {
+  var session = Session(notation.parse_position("7 8+3 / 1 3"), none, :frog)
+  expect session.say("8 7")[1] == "Green wins, with a frog that went around the world 5 times!"
+}
+
 test "the computer admits a loss that it has proved" {
   var session = Session(notation.parse_position("1 2 / 17 18+4"), :green, :frog)
   expect session.greet().contains("\nGreen has found a forced win for Red. Can you?\n1. Green: ")
