@@ -1,6 +1,6 @@
 // Puts positions and moves into words and pictures.
 import ./rules {
-  Meridian, Move, Position, Refusal, Team, has_both_teams, laps_to_win, meridian_count,
+  Meridian, Move, Position, Refusal, Team, has_both_teams, has_five_laps, laps_to_win, meridian_count,
 }
 
 // The ring runs clockwise from the date line at the top. Each row has a meridian on either side,
@@ -65,6 +65,16 @@ pub fn move_list(position: Position) -> Text {
 
 // Says whose turn it is, or who has won and how.
 pub fn status(position: Position) -> Text {
+  // A win on laps is told with the number of laps that the winning frog has.
+  claim if position.winner() is some(team) and has_five_laps(position, team) {
+    any spot in position.ring {
+      spot is some(frog)
+        and frog.team == team
+        and frog.laps >= 5
+        and result == "{team.title} wins, with a frog that went around the world {frog.laps} times!"
+    }
+  }
+
   winner = position.winner() else return "{position.to_move.title} to move."
   if position.has_won_race(winner) {
     "{winner.title} wins, with a frog that went around the world {laps_to_win} times!"

@@ -4,7 +4,7 @@ import random
 import ./game { Level }
 import ./model
 import ./proof_search
-import ./rules { Move, Position, Team }
+import ./rules { Frog, Move, Position, Team }
 import ./session { Session }
 
 data Promise { made_after: Int, by_move: Int }
@@ -14,6 +14,7 @@ type Listener {
   position: Position,
   computer: Team,
   moves_heard: Int = 0,
+  last_to_vault: Frog? = none,
   promise: Promise? = none,
   has_heard_announcement: Bool = false,
 
@@ -52,6 +53,9 @@ fn Listener.hear(edit self, reply: Str) {
       }
 
       @position = @position.after(move)
+      @last_to_vault = @position.ring[move.landing()]
+    } else if line.cut_text(" went around the world ").1 is some(rest) {
+      expect @last_to_vault is some(frog) and rest == "{frog.laps} times!"
     }
   }
 }
@@ -127,12 +131,11 @@ fn play_and_listen(seed: Int, computer: Team, level: Level, detours: [Detour] = 
   expect last_move.starts_with("  {promise.by_move}. {computer.title}: ")
   expect ending.starts_with("  {computer.title} wins, ")
 
-  // Given the same defense, it shows just the moves that were played.
-  replayed =
-    reply_to(edit session, "proof {listener.defenses.join(", ")}").replace("  (your try)", "")
-  expect replayed.contains(
-    " of play.\n  {listener.promised_moves.join("\n  ")}\n  {computer.title} wins, "
-  )
+  // Given the same defense, it shows just the moves that were played, and the same result.
+  result = reply.lines().first_where(line => line.contains(" wins, ")) else panic("no result")
+  replayed = reply_to(edit session, "proof {listener.defenses.join(", ")}")
+  played = listener.promised_moves.join("\n  ")
+  expect replayed.replace("  (your try)", "").ends_with(" of play.\n  {played}\n  {result}\n")
   promise
 }
 
