@@ -21,6 +21,7 @@ The brief leaves these open. Each has the answer that the program uses today.
 5. An unfinished search is reported as unknown, and never as a win or a loss.
 6. Every game ends, and has a winner.
 7. A hunt moves no frog, and never changes what `undo` goes back to.
+8. The number of laps in a result is the number that the winning frog has, which may be six.
 
 ## Other rules that a player would notice
 - Nothing is random. The same moves at the same level always get the same answers.

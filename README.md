@@ -61,6 +61,7 @@ Proved, of the rules:
   allowed.
 - A game is won just when a frog has five laps or a team is down to one frog, and by the right team.
   Nobody loses by their own vault.
+- When a frog wins on laps, the result gives the number that it has, which may be six.
 - Every game ends, and nobody is left without a move before someone has won.
 
 Proved, of forced wins:

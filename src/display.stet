@@ -1,6 +1,7 @@
 // Puts positions and moves into words and pictures.
 import ./rules {
-  Meridian, Move, Position, Refusal, Team, has_both_teams, has_five_laps, laps_to_win, meridian_count,
+  Meridian, Move, Position, Refusal, Team, has_both_teams, has_five_laps, laps_to_win,
+  meridian_count,
 }
 
 // The ring runs clockwise from the date line at the top. Each row has a meridian on either side,
@@ -14,15 +15,23 @@ fn symbol(position: Position, at: Meridian) -> Text {
   "{frog.team.title[..1]}{frog.laps}"
 }
 
+// Returns the laps of the team's leading frog.
+fn most_laps(position: Position, team: Team) -> u8 {
+  proved require position.frog_count(team) > 0
+
+  claim never panics
+
+  frogs = position.ring.filter_map(spot => spot).filter(frog => frog.team == team)
+  frogs.map(frog => frog.laps).max() else panic("a team's last frog is never captured")
+}
+
 fn standing(position: Position, team: Team) -> Text {
   proved require has_both_teams(position)
 
   claim never panics
 
-  frogs = position.ring.filter_map(spot => spot).filter(frog => frog.team == team)
-  most_laps = frogs.map(frog => frog.laps).max() else panic("a team's last frog is never captured")
-  count = frogs.size.with_noun("frog", "frogs")
-  "{team.title.pad_end(5)}  {count.pad_end(7)}  {most_laps}/{laps_to_win} laps"
+  count = position.frog_count(team).with_noun("frog", "frogs")
+  "{team.title.pad_end(5)}  {count.pad_end(7)}  {most_laps(position, team)}/{laps_to_win} laps"
 }
 
 pub fn board(position: Position) -> Text {
@@ -77,7 +86,7 @@ pub fn status(position: Position) -> Text {
 
   winner = position.winner() else return "{position.to_move.title} to move."
   if position.has_won_race(winner) {
-    "{winner.title} wins, with a frog that went around the world {laps_to_win} times!"
+    "{winner.title} wins, with a frog that went around the world {most_laps(position, winner)} times!"
   } else {
     "{winner.title} wins, since {winner.opponent().title} is down to one frog!"
   }
