@@ -1,14 +1,7 @@
 # Notes
 
 ## Open questions about the spec
-The brief leaves these open. Each has the answer that the program uses today.
-- **What earns a lap?** Frogs always vault east, and earn a lap each time that they cross the date
-  line between meridians 18 and 0. So a vault as long as the world always earns one or two, and a
-  short one earns one only if it wraps. No position can repeat, so no rule for draws is needed.
-- **How large is the game?** It has 19 meridians and four frogs a side, and five laps win. On an
-  even ring a frog could never reach half of the meridians. On a prime one, a team always has a move.
-- **Whose laps count?** Each frog has its own, and they're lost with it, so a leader can be hunted.
-- **How many captures win?** Enough to leave the enemy one frog, since leapfrog takes two.
+None.
 
 ## Rules that must always hold
 1. A frog lands on the exact reflection of its starting point in its partner, around the ring.
@@ -24,6 +17,8 @@ The brief leaves these open. Each has the answer that the program uses today.
 8. The number of laps in a result is the number that the winning frog has, which may be six.
 
 ## Other rules that a player would notice
+- No position can repeat, so there are no draws. The ring's size is prime, so a team always has a
+  move.
 - Nothing is random. The same moves at the same level always get the same answers.
 - The computer hunts before each move until it has announced a win, and then follows that plan,
   even if a poor defense allows a quicker one. The move that it or `hunt` names is a limit, and need
@@ -35,6 +30,7 @@ The brief leaves these open. Each has the answer that the program uses today.
 - The "longest" defense in a proof is the one that holds out longest against that plan.
 - `undo` also takes back any announcement or proof that came after the move, even from a `hunt`, and
   keeps one that came before it. `new` forgets them.
-- Commands ignore case, and blank lines are skipped. A refused move costs no turn.
+- Commands ignore case, blank lines are skipped, and a line may be any size.
+- A refused move costs no turn.
 - `--position` overrides `--opening`.
 - `quit` or the end of the input exits with 0, a bad option with 2, and failed input or output with 1.

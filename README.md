@@ -14,11 +14,13 @@ A short, sharp capture game for people who like counting ahead. It reads and pri
                  10 R0                 G0 8
                              .. 9
 
+The ring has 19 meridians, with the date line between 18 and 0, and each team has four frogs.
+
 Green moves first. Vault one of your frogs clockwise over any other frog, near or far. It lands as
 far beyond its partner as it started behind, so 1 over 5 lands on 9. It captures an enemy there, and
 may never land on a teammate. Each time that it crosses the date line it earns a lap: 16 over 1 lands
 on 5 with one, and 8 over 7 goes nearly twice around the world, to land on 6 with two. `G2` is a
-green frog with two laps.
+green frog with two laps. Each frog has its own, and they're lost with it.
 
 **To win, leave the enemy with one frog, or earn five laps with one of yours.**
 
@@ -46,7 +48,7 @@ The computer hunts forced wins by proof-number search, through 300, 20,000 or 2,
 according to its level. If that doesn't finish, it says "unknown" and just looks a few moves ahead.
 Once it finds a win, it announces it, and plays the plan that `proof` shows. Your own `hunt` always
 gets the largest search. If that finds a win for the computer's team, the computer announces it and
-plays it too, at every level, so asking can make even the tadpole unbeatable.
+plays it too, at every level. The move that's named is a limit, and need not be the soonest.
 
 To watch it announce a win and show it:
 
