@@ -15,6 +15,10 @@ None.
 6. Every game ends, and has a winner.
 7. A hunt moves no frog, and never changes what `undo` goes back to.
 8. The number of laps in a result is the number that the winning frog has, which may be six.
+9. A review's verdict that names a win or a loss is true against any defense, and no win or loss
+   within its six moves is ever called unknown.
+10. A review changes nothing: not the game, nor `undo`, `proof` or the computer's later moves.
+11. A retry leaves everything just as that many undos would.
 
 ## Other rules that a player would notice
 - No position can repeat, so there are no draws. The ring's size is prime, so a team always has a
@@ -30,6 +34,22 @@ None.
 - The "longest" defense in a proof is the one that holds out longest against that plan.
 - `undo` also takes back any announcement or proof that came after the move, even from a `hunt`, and
   keeps one that came before it. `new` forgets them.
+- A verdict on a vault at move N looks from N to N+5 at every level, and names the soonest move by
+  which either team can force a win.
+- Where that finds nothing, the computer's announcement counts, with its team and its move. It covers
+  the last move before it, every move played since, and every other vault that the player had since.
+  No other hunt counts, nor an announcement that was taken back.
+- A verdict is no announcement, and doesn't bind the computer after a retry.
+- In `review`, a move that isn't known to win gets a count of the vaults that are, if there were any.
+  Otherwise a losing move gets a count of the unknown vaults, if there were any. Moves that were taken
+  back aren't listed.
+- `review` waits until the game is over, whatever one word follows it. Reviewing 40 moves takes five
+  seconds at most.
+- `retry` works during the game too, and for either team when two people play. It's refused, in this
+  order, if there's nothing to undo, if its word is no move's number, or if the move was the
+  computer's. A move's number is read as an opening's is, so `03` and `+3` mean 3.
+- A bare `retry`, or `review` or `retry` with several words, gets the general hint.
+- A reply that offers `new` and `undo` at a game's end closes by offering `review`.
 - Commands ignore case, blank lines are skipped, and a line may be any size.
 - A refused move costs no turn.
 - `--position` overrides `--opening`.
