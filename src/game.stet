@@ -18,18 +18,18 @@ pub data Announcement { win: ForcedWin, moves_played: Size }
 // Returns the number of the move by which the computer said that it would have won.
 pub fn Announcement.deadline(self) -> Int { @moves_played + @win.plan.length }
 
+// A move of the game, and the position that it was played from.
+pub data PlayedMove { position: Position, move: Move }
+
 pub type Game {
   pub readonly position: Position,
   pub readonly computer: Team?,  // This is none if two people are playing.
   pub readonly moves_played: Size = 0,
   pub readonly announcement: Announcement? = none,
   rest_of_win: ForcedWin? = none,
-
-  // The position before each move, so that a claim can say when a win was found. It isn't
-  // ProofOnly, since tests couldn't then compare games.
-  pub readonly earlier_positions: List<Position> = [],
+  pub readonly record: List<PlayedMove> = [],
 }
-  claim @earlier_positions.size == @moves_played
+  claim @record.size == @moves_played
   claim has_both_teams(@position)
 
   // The computer only announces its own wins.
@@ -57,10 +57,16 @@ pub type Game {
     old @announcement is none or @announcement == old @announcement
   }
 
+// Returns where the game stood after this many moves.
+pub spec fn position_after(game: Game, moves: Int) -> Position {
+  if 0 <= moves < game.record.size { game.record[moves].position } else { game.position }
+}
+
 // Says that the game really stood at a win's position after the number of moves that it counts
 // from.
 pub spec fn is_dated_rightly(found: Announcement, game: Game) -> Bool {
-  (game.earlier_positions + [game.position]).get(found.moves_played) == found.win.position
+  found.moves_played <= game.moves_played
+    and position_after(game, found.moves_played) == found.win.position
 }
 
 // Says that a win can be forced from where the game stands now, by the move that it names.
@@ -130,7 +136,7 @@ pub fn Game.hunt(edit self, level: Level) -> Report {
 pub spec fn has_same_moves(earlier: Game, later: Game) -> Bool {
   later.position == earlier.position
     and later.moves_played == earlier.moves_played
-    and later.earlier_positions == earlier.earlier_positions
+    and later.record == earlier.record
     and later.computer == earlier.computer
 }
 
@@ -171,7 +177,7 @@ pub spec fn is_one_move_on(earlier: Game, move: Move, later: Game) -> Bool {
   earlier.position.allows(move)
     and later.position == earlier.position.after(move)
     and later.moves_played == earlier.moves_played + 1
-    and later.earlier_positions == earlier.earlier_positions + [earlier.position]
+    and later.record == earlier.record + [PlayedMove { position: earlier.position, move }]
     and later.computer == earlier.computer
 }
 
@@ -182,7 +188,7 @@ fn Game.advance(edit self, move: Move) {
   claim is_one_move_on(old self, move, self)
 
   if @rest_of_win is some(rest) { @rest_of_win = rest.after(move) }
-  @earlier_positions.push(@position)
+  @record.push(PlayedMove { position: @position, move })
   @position = @position.after(move)
   @moves_played += 1
 }

@@ -67,6 +67,18 @@ test "the computer announces nothing when the forced win is its opponent's" {
   expect game.announcement is none and game.moves_played == 1
 }
 
+test "the record has both teams' moves, with the positions that they were played from" {
+  start = openings.position(1)
+  first = Move { from: 1, over: 5 }
+  var game = Game(start, :red)
+  game.play(first)
+  answer = game.play_computer(:tadpole).move
+  expect game.record == [
+    PlayedMove { position: start, move: first },
+    PlayedMove { position: start.after(first), move: answer },
+  ]
+}
+
 test "a refused move leaves the game as it was" {
   start = Game(parse_position("1 7 / 4 12"), :red)
   var game = copy start
