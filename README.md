@@ -41,6 +41,7 @@ green frog with two laps. Each frog has its own, and they're lost with it.
 | `proof` | show the last forced win that was found, during the game or after it |
 | `proof 1 5, 9 3` | show how that win answers these moves by the loser |
 | `undo` | take back your last vault, and the computer's answer |
+| `retry 3` | go back to just before your move 3, during the game or after it |
 | `new` or `new 3` | start again, or start from another opening |
 | `board`, `rules`, `help`, `quit` | draw the ring, explain the game, list the commands, or leave |
 

@@ -31,12 +31,14 @@ const commands_text = """
   proof    show the last forced win that was found in this game
            To try your own defense, add the loser's moves: proof 1 5, 9 3
   undo     take back your last vault, and the computer's answer
+  retry 3  go back to just before your move 3, and play on from there
   new      start again, or from another opening with "new 1" to "new 8"
   rules    explain the game
   quit     leave
   """
 
 const hint = "Type a vault as two meridians, your frog's and then its partner's, or type \"help\"."
+const nothing_to_undo = "There's no move of yours to take back."
 
 // How things stood before one of the player's moves.
 type Snapshot { game: Game, last_win_found: Announcement? }
@@ -122,6 +124,7 @@ pub fn Session.respond(edit self, line: Str) -> Text? {
     ["hunt"] => @hunt()
     ["proof", ..] => @show_proof(command.trim().trim_prefix("proof"))
     ["undo"] => @undo()
+    ["retry", number] => @retry(number)
     ["new"] => @restart(@first_position)
     ["new", number] => @start_opening(number)
     ["rules"] => "{rules_text}\n"
@@ -168,10 +171,32 @@ fn Session.undo(edit self) -> Text {
     self == old self
   }
 
-  earlier = @history.pop() else return "There's no move of yours to take back.\n"
+  earlier = @history.pop() else return "{nothing_to_undo}\n"
   @game = earlier.game
   @last_win_found = earlier.last_win_found
   @view()
+}
+
+// Reads the number of a move that has been played.
+fn Session.move_number(self, word: Str) -> Int? {
+  number = try word.to_int()
+  if 1 <= number <= @game.moves_played { number } else { none }
+}
+
+fn Session.numbering_text(self) -> Text {
+  "The moves are numbered from 1 to {@game.moves_played}.\n"
+}
+
+fn Session.retry(edit self, word: Str) -> Text {
+  if @history.is_empty() { return "{nothing_to_undo}\n" }
+  number = @move_number(word) else return @numbering_text()
+  if @game.record[number - 1].position.to_move == @game.computer {
+    return "Move {number} was the computer's.\n"
+  }
+
+  var reply = ""
+  while @game.moves_played >= number { reply = @undo() }
+  reply
 }
 
 // Says that the game stands at `position`, or one vault on from it if the computer had to move.

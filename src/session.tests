@@ -287,6 +287,66 @@ test "undo keeps an announcement that was made before the move" {
   expect session.say("proof")[1].starts_with("Green wins by move 7. ")
 }
 
+test "a retry goes back to just before a move, and forgets the win that came after it" {
+  var session = Session(openings.position(1), :red, :frog)
+  _ = session.say("8 18")
+  before = copy session
+  for move in ["9 1", "12 11"] { _ = session.say(move) }
+  expect session.game.position.is_over()
+  expect session.respond(each("retry 3", " RETRY  03 ", "retry +3")) == before.view()
+  expect session == before
+  expect session.say("proof") == ["No forced win has been found in this game."]
+}
+
+test "a retry keeps what a hunt announced before the move" {
+  var session = Session(notation.parse_position(lost_for_green), :red, :tadpole)
+  for line in ["hunt", "10 12", "12 5"] { _ = session.say(line) }
+  expect session.say("retry 1") == ["Green to move."]
+  expect session.say("10 12")
+    == ["1. Green: 10 over 12 to 14", "2. Red: 17 over 11 to 5, +2 laps", "Green to move."]
+}
+
+test "a retry does and prints what enough undos would, for any move that a person made" {
+  computer = each<Team?>(:green, :red, none)
+  var session = Session(openings.position(each(1..=8)), computer, :tadpole)
+  _ = session.greet()
+  var numbers = List<Int>()
+  while session.game.position.moves().last() is some(move) {
+    numbers.push(session.game.moves_played + 1)
+    _ = session.say(as_typed(move))
+
+    var undone = copy session
+    for number in reverse numbers {
+      var retried = copy session
+      expect retried.respond("retry {number}") == undone.respond("undo")
+      expect retried == undone
+    }
+  }
+}
+
+test "a refused retry gets the first reason that fits, and changes nothing" {
+  var session = Session(openings.position(1), :green, :tadpole)
+  _ = session.greet()
+  var before = copy session
+  for word in ["1", "2", "x"] {
+    expect session.say("retry {word}") == ["There's no move of yours to take back."]
+  }
+
+  expect session.say("retry") == [hint] and session.say("retry 1 2") == [hint]
+  expect session == before
+
+  _ = session.say("3 7")
+  before = session
+  for word in ["0", "4", "-1", "x", "2.", "99999999999999999999"] {
+    expect session.say("retry {word}") == ["The moves are numbered from 1 to 3."]
+  }
+
+  expect session.say("retry 1") == ["Move 1 was the computer's."]
+  expect session.say("retry 3") == ["Move 3 was the computer's."]
+  expect session.say("retry") == [hint] and session.say("retry 2 2") == [hint]
+  expect session == before
+}
+
 test "a new game keeps nothing of the old one" {
   var session = against_red("1 2 / 17 18+4")
   _ = session.say("1 2")
@@ -319,7 +379,14 @@ test "another opening keeps them too, and is where the next new game starts" {
   expect session.say("new") == said
 }
 
-type Step = allowed_move(u8) | any_move(Move) | proof(List<Move>) | undo | new | noise(Text)
+type Step =
+  | allowed_move(u8)
+  | any_move(Move)
+  | proof(List<Move>)
+  | undo
+  | retry(u8)
+  | new
+  | noise(Text)
 
 test "whatever is typed, the replies are whole lines and the turn comes back" (
   opening: openings.Number,
@@ -336,6 +403,7 @@ test "whatever is typed, the replies are whole lines and the turn comes back" (
       :any_move(move) => as_typed(move)
       :proof(defenses) => "proof {defenses.map(as_typed).join(",")}"
       :undo => "undo"
+      :retry(number) => "retry {number % (session.game.moves_played + 2)}"
       :new => "new"
       :noise(text) => "?{text}"
     }
