@@ -1,0 +1,59 @@
+// Judges the vaults that were open in a game, by what best play could have forced after each.
+import ./forced_win { can_force_win }
+import ./game { Game }
+import ./rules { Move, Position, Team }
+
+// A review looks this many moves ahead, counting the vault that it judges.
+const horizon = 6
+
+// A verdict is for the vault's own team, and holds the move by which the game can be ended.
+pub type Verdict = wins(Int) | loses(Int) | unknown
+
+// Tries every line of play that could matter. Unlike a hunt, it has no budget and misses nothing.
+fn wins_within(team: Team, position: Position, moves: Size) -> Bool {
+  if position.winner() is some(winner) { return winner == team }
+  if moves == 0 { return false }
+
+  // The team needs one move that wins, and its opponent needs one that doesn't lose.
+  is_own_turn = position.to_move == team
+  for move in position.moves() {
+    if wins_within(team, position.after(move), moves - 1) == is_own_turn { return is_own_turn }
+  }
+
+  not is_own_turn
+}
+
+// Judges a vault from `position` as move `number`, by the soonest win that's within the horizon.
+fn look_ahead(position: Position, number: Int, vault: Move) -> Verdict {
+  require position.allows(vault)
+
+  team = position.to_move
+  next = position.after(vault)
+  for moves in 0..horizon {
+    if wins_within(team, next, moves) { return :wins(number + moves) }
+    if wins_within(team.opponent(), next, moves) { return :loses(number + moves) }
+  }
+
+  :unknown
+}
+
+// An announcement says nothing of the vaults that the computer passed over, or of those that the
+// player had before it was made.
+fn by_announcement(game: Game, number: Int, vault: Move) -> Verdict {
+  announced = game.announcement else return :unknown
+  played = game.record[number - 1]
+  is_players = played.position.to_move != game.computer
+  is_covered = (vault == played.move and number >= announced.moves_played)
+    or (is_players and number > announced.moves_played)
+  if not is_covered { return :unknown }
+  if is_players { :loses(announced.deadline()) } else { :wins(announced.deadline()) }
+}
+
+// Judges one of the vaults that were open at move `number`.
+pub fn judge(game: Game, number: Int, vault: Move) -> Verdict {
+  require 1 <= number <= game.moves_played
+  require game.record[number - 1].position.allows(vault)
+
+  verdict = look_ahead(game.record[number - 1].position, number, vault)
+  if verdict is :unknown { by_announcement(game, number, vault) } else { verdict }
+}
