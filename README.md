@@ -41,6 +41,8 @@ green frog with two laps. Each frog has its own, and they're lost with it.
 | `proof` | show the last forced win that was found, during the game or after it |
 | `proof 1 5, 9 3` | show how that win answers these moves by the loser |
 | `undo` | take back your last vault, and the computer's answer |
+| `review` | after a game, see which moves won or lost it, and where there were better ones |
+| `review 3` | see the board before move 3, and a verdict on every vault that was open |
 | `retry 3` | go back to just before your move 3, during the game or after it |
 | `new` or `new 3` | start again, or start from another opening |
 | `board`, `rules`, `help`, `quit` | draw the ring, explain the game, list the commands, or leave |
@@ -50,6 +52,9 @@ according to its level. If that doesn't finish, it says "unknown" and just looks
 Once it finds a win, it announces it, and plays the plan that `proof` shows. Your own `hunt` always
 gets the largest search. If that finds a win for the computer's team, the computer announces it and
 plays it too, at every level. The move that's named is a limit, and need not be the soonest.
+
+A review says `wins by move 12`, `loses by move 12` or `unknown` of each vault. It looks six moves
+ahead, and knows of a longer win only if the computer announced it.
 
 To watch it announce a win and show it:
 

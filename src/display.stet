@@ -56,6 +56,12 @@ pub fn board(position: Position) -> Text {
   picture + "{symbol(position, bottom)} {bottom}".pad_start(middle + 3) + "\n"
 }
 
+pub fn board_before(number: Int, position: Position) -> Text {
+  proved require has_both_teams(position)
+
+  "Before move {number}:\n\n{board(position)}\n"
+}
+
 // Describes a move that's about to be made, as in "1 over 12 to 4, +1 lap, capture".
 pub fn move_text(position: Position, move: Move) -> Text {
   var text = "{move.from} over {move.over} to {move.landing()}"

@@ -35,7 +35,7 @@ pub fn show(announced: Announcement, defenses: [Move]) -> Text {
   }
 
   var win = announced.win, number: Int = announced.moves_played, untried = defenses
-  var text = "Before move {number + 1}:\n\n{display.board(win.position)}\n"
+  var text = display.board_before(number + 1, win.position)
   text += "{win.winner.title} wins by move {announced.deadline()}. "
   text += "The proof has {ending_count(win.plan).with_noun("line", "lines")} of play.\n"
 

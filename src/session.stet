@@ -8,6 +8,7 @@ import ./game {
 import ./notation
 import ./openings
 import ./replay
+import ./review
 import ./rules { Move, Position, Team }
 
 const rules_text = """
@@ -31,6 +32,7 @@ const commands_text = """
   proof    show the last forced win that was found in this game
            To try your own defense, add the loser's moves: proof 1 5, 9 3
   undo     take back your last vault, and the computer's answer
+  review   after a game, judge its moves, or every vault at one of them: review 3
   retry 3  go back to just before your move 3, and play on from there
   new      start again, or from another opening with "new 1" to "new 8"
   rules    explain the game
@@ -124,6 +126,8 @@ pub fn Session.respond(edit self, line: Str) -> Text? {
     ["hunt"] => @hunt()
     ["proof", ..] => @show_proof(command.trim().trim_prefix("proof"))
     ["undo"] => @undo()
+    ["review"] => @review(none)
+    ["review", number] => @review(number)
     ["retry", number] => @retry(number)
     ["new"] => @restart(@first_position)
     ["new", number] => @start_opening(number)
@@ -187,6 +191,13 @@ fn Session.numbering_text(self) -> Text {
   "The moves are numbered from 1 to {@game.moves_played}.\n"
 }
 
+fn Session.review(self, word: Str?) -> Text {
+  if not @game.position.is_over() { return "A review has to wait until the game is over.\n" }
+  typed = word else return review.whole_game(@game)
+  number = @move_number(typed) else return @numbering_text()
+  review.one_move(@game, number)
+}
+
 fn Session.retry(edit self, word: Str) -> Text {
   if @history.is_empty() { return "{nothing_to_undo}\n" }
   number = @move_number(word) else return @numbering_text()
@@ -238,6 +249,7 @@ fn Session.play(edit self, move: Move) -> Text {
   if @game.position.is_over() {
     reply += "Type \"new\" to play again, or \"undo\" to go back.\n"
     if @game.announcement is not none { reply += "Type \"proof\" to see why it was forced.\n" }
+    reply += "Type \"review\" to see where the game turned.\n"
   }
 
   reply

@@ -45,6 +45,10 @@ test "moves, board, rules and help print what they say, and change nothing" {
   ]
   expect session.respond("board") == "\n{display.board(session.game.position)}\nGreen to move.\n"
   expect session.say("rules")[0] == "LEAPFROG AROUND THE WORLD"
+  expect session.say("help")[7..9] == [
+    "review   after a game, judge its moves, or every vault at one of them: review 3",
+    "retry 3  go back to just before your move 3, and play on from there",
+  ]
   expect session.say("help").last() == "quit     leave"
   expect session == against_red("1 7 / 4 12")
 }
@@ -70,6 +74,7 @@ test "a frog that wins with six laps is said to have six, in a proof too" {
     "1. Green: 8 over 7 to 6, +2 laps",
     result,
     "Type \"new\" to play again, or \"undo\" to go back.",
+    "Type \"review\" to see where the game turned.",
   ]
   expect session.say("moves") == [result]
   expect session.respond("board") is some(board) and board.contains(" 6/5 laps ")
@@ -102,7 +107,8 @@ test "the computer announces a win, delivers it, and shows it afterward" {
   }
 
   expect session.game.position.winner() == :green and session.game.moves_played <= 7
-  expect said.last() == "Type \"proof\" to see why it was forced."
+  expect said.last_items(2)
+    == ["Type \"proof\" to see why it was forced.", "Type \"review\" to see where the game turned."]
   expect session.say("proof")[8].starts_with("  7. Green: ")
 
   // Given the same defense, the proof has the answers that were really played.
@@ -154,6 +160,7 @@ test "the computer delivers the win that a hunt finds for it, by the plan that p
     "Red wins, since Green is down to one frog!",
     "Type \"new\" to play again, or \"undo\" to go back.",
     "Type \"proof\" to see why it was forced.",
+    "Type \"review\" to see where the game turned.",
   ]
   for line in said {
     if line.contains(". Red: ") { expect shown.has("  {line}") }
@@ -177,6 +184,7 @@ test "a hunt announces the computer's win once, at every level" {
     "Red wins, since Green is down to one frog!",
     "Type \"new\" to play again, or \"undo\" to go back.",
     "Type \"proof\" to see why it was forced.",
+    "Type \"review\" to see where the game turned.",
   ]
 }
 
@@ -347,6 +355,34 @@ test "a refused retry gets the first reason that fits, and changes nothing" {
   expect session == before
 }
 
+test "a review waits for the end of the game, and then needs one move's number" {
+  var session = Session(openings.position(1), :red, :frog)
+  for move in ["8 18", "9 1", "12 11"] {
+    for line in ["review", "review 1", "review 9", "review x"] {
+      expect session.say(line) == ["A review has to wait until the game is over."]
+    }
+
+    expect session.say("review 1 2") == [hint]
+    _ = session.say(move)
+  }
+
+  for word in ["0", "7", "-1", "x"] {
+    expect session.say("review {word}") == ["The moves are numbered from 1 to 6."]
+  }
+
+  expect session.say("review 1 2") == [hint]
+  _ = session.say(each("undo", "retry 5", "new"))
+  expect session.say("review") == ["A review has to wait until the game is over."]
+}
+
+test "a review changes nothing" {
+  var session = Session(openings.position(1), :red, :frog)
+  for move in ["8 18", "9 1", "12 11"] { _ = session.say(move) }
+  before = copy session
+  _ = session.say(each("review", "review 3", "review 6", "review 7"))
+  expect session == before
+}
+
 test "a new game keeps nothing of the old one" {
   var session = against_red("1 2 / 17 18+4")
   _ = session.say("1 2")
@@ -384,6 +420,7 @@ type Step =
   | any_move(Move)
   | proof(List<Move>)
   | undo
+  | review(u8?)
   | retry(u8)
   | new
   | noise(Text)
@@ -403,6 +440,8 @@ test "whatever is typed, the replies are whole lines and the turn comes back" (
       :any_move(move) => as_typed(move)
       :proof(defenses) => "proof {defenses.map(as_typed).join(",")}"
       :undo => "undo"
+      :review(none) => "review"
+      :review(some(number)) => "review {number % (session.game.moves_played + 2)}"
       :retry(number) => "retry {number % (session.game.moves_played + 2)}"
       :new => "new"
       :noise(text) => "?{text}"
