@@ -1,7 +1,7 @@
 // Judges the vaults that were open in a game, by what best play could have forced after each.
 import ./forced_win { can_force_win }
 import ./game { Game }
-import ./rules { Move, Position, Team }
+import ./rules { Move, Position, Team, fewest_frogs, laps_to_win }
 
 // A review looks this many moves ahead, counting the vault that it judges.
 const horizon = 6
@@ -9,14 +9,29 @@ const horizon = 6
 // A verdict is for the vault's own team, and holds the move by which the game can be ended.
 pub type Verdict = wins(Int) | loses(Int) | unknown
 
+// A vault captures at most one frog and earns at most two laps, so a team may be too far from both
+// ways of winning to get there in its share of the moves.
+fn is_out_of_reach(team: Team, position: Position, moves: Size) -> Bool {
+  vaults = if position.to_move == team { (moves + 1) / 2 } else { moves / 2 }
+  position.frog_count(team.opponent()) - vaults >= fewest_frogs and not position.ring.any(spot => {
+    spot is some(frog) and frog.team == team and frog.laps + 2 * vaults >= laps_to_win
+  })
+}
+
+// A capture is the likeliest move to settle a position, and so to save trying the others.
+fn captures_first(position: Position) -> List<Move> {
+  position.moves().sorted_by(move => position.ring[move.landing()] is none)
+}
+
 // Tries every line of play that could matter. Unlike a hunt, it has no budget and misses nothing.
 fn wins_within(team: Team, position: Position, moves: Size) -> Bool {
+  if is_out_of_reach(team, position, moves) { return false }
   if position.winner() is some(winner) { return winner == team }
   if moves == 0 { return false }
 
   // The team needs one move that wins, and its opponent needs one that doesn't lose.
   is_own_turn = position.to_move == team
-  for move in position.moves() {
+  for move in captures_first(position) {
     if wins_within(team, position.after(move), moves - 1) == is_own_turn { return is_own_turn }
   }
 

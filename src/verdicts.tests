@@ -17,8 +17,8 @@ fn verdict_on(game: Game, number: Int, from: Int, over: Int) -> Verdict {
 test "a verdict names the soonest win that plain minimax finds within six moves, and no other" {
   set_time_limit(120s)
   var verdicts = Set<Verdict>()
-  for seed in 0..12 {
-    position = model.random_position(seed, quiet_moves: 2 * (seed % 2))
+  scattered = List.filled_by(40, seed => model.random_position(seed, quiet_moves: 2 * (seed % 2)))
+  for position in scattered + [openings.position(2), parse_position("1+4 2 9 / 17 18+4")] {
     for vault in position.moves() {
       var expected = Verdict.unknown
       for last in 11..=16 {

@@ -22,6 +22,17 @@ grep -q "^Green's hunt for a forced win: unknown (stopped after 2,000,0.. positi
 # It then looks six moves ahead. Every other depth from one to seven picks another vault here.
 grep -qx '1. Green: 8 over 1 to 13, +1 lap' out
 
+# A game of 40 moves is reviewed within five seconds. Both teams keep their frogs and many vaults
+# open in this one, which was the slowest of those that were tried.
+{
+  echo '14 15,4 6,5 6,8 9,7 10,15 16,13 17,9 10,16 2,17 18,2 3,0 4,4 8,11 12'
+  echo '3 7,18 7,6 11,15 16,12 13,10 11,16 17,13 14,11 12,15 18,7 8,8 9,9 12,17 18'
+  echo '14 15,12 13,15 16,0 2,16 18,10 13,1 4,16 18,7 4,4 2,1 2,0 13'
+  echo review
+} | tr ',' '\n' > in
+timeout 5 "$PROGRAM" --computer off --position '3 5 6 14 / 4 9 15 18' < in > out
+test "$(grep -c '^[0-9]*\. .*)$' out)" -eq 40
+
 # Input that can't be read exits with 1.
 status=0
 "$PROGRAM" < . > out 2> err || status=$?
