@@ -19,6 +19,27 @@ pub spec fn can_force_win(team: Team, position: Position, moves: Int) -> Bool {
   }
 }
 
+// Two teams can't both have a forced win, however long each is given.
+pub proof fn only_one_can_force_win(position: Position, own_moves: Int, other_moves: Int) {
+  decreases max(own_moves + other_moves, 0)
+
+  claim not (can_force_win(position.to_move, position, own_moves)
+    and can_force_win(position.to_move.opponent(), position, other_moves))
+
+  if own_moves > 0 and other_moves > 0 {
+    prove every move: Move {
+      if position.allows(move) {
+        not (can_force_win(position.to_move, position.after(move), own_moves - 1)
+          and can_force_win(position.to_move.opponent(), position.after(move), other_moves - 1))
+      }
+    } by {
+      if position.allows(move) {
+        only_one_can_force_win(position.after(move), other_moves - 1, own_moves - 1)
+      }
+    }
+  }
+}
+
 // A plan has one branch on the winner's turn, and a branch for each defense on the loser's.
 // `length` is the most moves that the game can still last.
 pub data Plan { length: Size = 0, branches: List<Branch> = [] }

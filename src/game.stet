@@ -32,6 +32,12 @@ pub type Game {
   claim @record.size == @moves_played
   claim has_both_teams(@position)
 
+  // The record is one game of allowed moves, which leads to where the game stands.
+  claim every at, played in @record {
+    played.position.allows(played.move)
+      and played.position.after(played.move) == position_after(self, at + 1)
+  }
+
   // The computer only announces its own wins.
   claim if @announcement is some(announced) { announced.win.winner == @computer }
 
@@ -50,6 +56,13 @@ pub type Game {
     rest.winner == @computer
       and rest.position == @position
       and @moves_played + rest.plan.length <= announced.deadline()
+  }
+
+  // The announcement was true before every move that has been played since.
+  claim if @announcement is some(announced) {
+    announced.moves_played <= @moves_played and every at in announced.moves_played..@record.size {
+      can_force_win(announced.win.winner, @record[at].position, announced.deadline() - at)
+    }
   }
 
   // An announcement is never withdrawn or changed.
@@ -187,6 +200,7 @@ fn Game.advance(edit self, move: Move) {
 
   claim is_one_move_on(old self, move, self)
 
+  proof announcement_stays_true(self)
   if @rest_of_win is some(rest) { @rest_of_win = rest.after(move) }
   @record.push(PlayedMove { position: @position, move })
   @position = @position.after(move)

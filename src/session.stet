@@ -65,6 +65,19 @@ pub type Session {
     not earlier.game.is_computers_turn() and earlier.game.computer == @game.computer
   }
 
+  // Undo goes back through this game in order, and stops before each move that a person made.
+  claim every earlier in @history { is_earlier_in(earlier.game, @game) }
+  claim every later in 0..@history.size {
+    every at in 0..later {
+      @history[at].game.moves_played < @history[later].game.moves_played
+    }
+  }
+
+  claim every at, played in @game.record {
+    played.position.to_move == @game.computer
+      or any earlier in @history { earlier.game.moves_played == at }
+  }
+
   // No command changes the computer's level or its team.
   claim every method {
     @level == old @level and @game.computer == old @game.computer
@@ -81,6 +94,12 @@ spec fn has_right_proof(game: Game, shown: Announcement?) -> Bool {
 // Says that if a win is the computer's, it's the one that the computer is bound to deliver.
 spec fn is_kept(game: Game, shown: Announcement?) -> Bool {
   if shown is some(found) and found.win.winner == game.computer { game.announcement == found }
+}
+
+spec fn is_earlier_in(earlier: Game, game: Game) -> Bool {
+  earlier.moves_played < game.record.size
+    and earlier.record.is_prefix_of(game.record)
+    and earlier.position == game.record[earlier.moves_played].position
 }
 
 // The computer owes no move, so either the game is over or a person can play.
@@ -116,6 +135,9 @@ pub fn Session.respond(edit self, line: Str) -> Text? {
 
   // Each opening is tested, and no plan that fits in memory has enough endings to overflow a count.
   claim never panics except ["deep recursion", openings.position, replay.ending_count]
+
+  // A review changes nothing at all.
+  claim if Session.review called { self == old self }
 
   command = line.lower_ascii()
   if notation.parse_move(command) is some(move) { return @play(move) }
@@ -167,6 +189,15 @@ spec fn is_snapshot_of(session: Session, snapshot: Snapshot) -> Bool {
   snapshot.game == session.game and snapshot.last_win_found == session.last_win_found
 }
 
+// Says that a session is just as it was at one of its snapshots, and has none of the later ones.
+spec fn is_rewound(before: Session, after: Session) -> Bool {
+  before.history.get(after.history.size) is some(snapshot)
+    and is_snapshot_of(after, snapshot)
+    and after.history.is_prefix_of(before.history)
+    and after.first_position == before.first_position
+    and after.level == before.level
+}
+
 fn Session.undo(edit self) -> Text {
   // It goes back to just how things stood before the player's last move, if there was one.
   claim if (old @history).last() is some(earlier) {
@@ -174,6 +205,8 @@ fn Session.undo(edit self) -> Text {
   } else {
     self == old self
   }
+
+  claim if not (old @history).is_empty() { is_rewound(old self, self) and result == @view() }
 
   earlier = @history.pop() else return "{nothing_to_undo}\n"
   @game = earlier.game
@@ -199,6 +232,19 @@ fn Session.review(self, word: Str?) -> Text {
 }
 
 fn Session.retry(edit self, word: Str) -> Text {
+  // It goes back to just before any move that a person made, and leaves and prints just what `undo`
+  // does there. Otherwise it changes nothing.
+  claim if word.to_int() is some(number)
+      and (old @game).record.get(number - 1) is some(played)
+      and played.position.to_move != @game.computer {
+    is_rewound(old self, self)
+      and @game.moves_played == number - 1
+      and @game.position == played.position
+      and result == @view()
+  } else {
+    self == old self
+  }
+
   if @history.is_empty() { return "{nothing_to_undo}\n" }
   number = @move_number(word) else return @numbering_text()
   if @game.record[number - 1].position.to_move == @game.computer {
@@ -206,7 +252,14 @@ fn Session.retry(edit self, word: Str) -> Text {
   }
 
   var reply = ""
-  while @game.moves_played >= number { reply = @undo() }
+  while @game.moves_played >= number {
+    invariant self == old self or (is_rewound(old self, self) and reply == @view())
+    invariant @game.moves_played >= number - 1 and @game.record.is_prefix_of((old @game).record)
+    decreases @game.moves_played
+
+    reply = @undo()
+  }
+
   reply
 }
 
