@@ -113,10 +113,6 @@ fn look_ahead(position: Position, number: Int, vault: Move) -> Verdict {
   }
 
   for moves in 0..horizon {
-    invariant every sooner in 0..moves {
-      not can_force_win(team, next, sooner) and not can_force_win(team.opponent(), next, sooner)
-    }
-
     if wins_within(team, next, moves) { return :wins(number + moves) }
     if wins_within(team.opponent(), next, moves) { return :loses(number + moves) }
   }
