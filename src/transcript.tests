@@ -14,6 +14,7 @@ type Listener {
   position: Position,
   computer: Team,
   moves_heard: Int = 0,
+  move_lines: List<Text> = [],
   last_to_vault: Frog? = none,
   promise: Promise? = none,
   has_heard_announcement: Bool = false,
@@ -44,6 +45,7 @@ fn Listener.hear(edit self, reply: Str) {
     } else if line.words().list() is [number, team, from, "over", over, "to", landing, ..] {
       move = Move { from: number_in(from), over: number_in(over) }
       @moves_heard += 1
+      @move_lines.push(line)
       expect number == "{@moves_heard}."
       expect team == if @position.to_move == :green { "Green:" } else { "Red:" }
       expect number_in(landing) == (2 * move.over - move.from).floor_mod(19)
@@ -56,6 +58,25 @@ fn Listener.hear(edit self, reply: Str) {
       @last_to_vault = @position.ring[move.landing()]
     } else if line.cut_text(" went around the world ").1 is some(rest) {
       expect @last_to_vault is some(frog) and rest == "{frog.laps} times!"
+    }
+  }
+}
+
+// A review lists the moves that stand. It credits a promise from the move before it on, and
+// otherwise sees no further than six moves.
+fn Listener.hear_review(self, reply: Str) {
+  judged = reply.lines().filter(line => line.ends_with(")"))
+  expect judged.size == @move_lines.size
+  for index, line in judged {
+    number = index + 1
+    verdict = line.strip_prefix("{@move_lines[index]}  (") else panic("another move is listed")
+    last_move = verdict.trim_suffix(")").cut_text(" by move ").1.map(number_in)
+    if @promise is some(promise) and number >= promise.made_after {
+      is_computers = line.starts_with("{number}. {@computer.title}: ")
+      expect verdict.starts_with(if is_computers { "wins " } else { "loses " })
+      expect last_move is some(last) and (last == promise.by_move or last <= number + 5)
+    } else if last_move is some(last) {
+      expect number <= last <= number + 5
     }
   }
 }
@@ -120,6 +141,7 @@ fn play_and_listen(seed: Int, computer: Team, level: Level, detours: [Detour] = 
 
   winner = model.winner_within(listener.position, 0) else panic("the game stopped early")
   expect reply.contains("\n{winner.title} wins, ")
+  listener.hear_review(reply_to(edit session, "review"))
   promise = try listener.promise
   expect winner == computer and listener.moves_heard <= promise.by_move
 
