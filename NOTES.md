@@ -9,8 +9,8 @@ None.
 3. A vault captures the enemy that it lands on, earns exactly the laps that it flew, and disturbs
    no other frog.
 4. Whenever the program says that the computer's team can force a win, in a hunt or on its own turn,
-   the computer wins by the move that was named, against any defense, unless the player undoes that
-   or starts again.
+   the computer wins by the move that was named, against any defense, unless the player takes that
+   back by `undo` or `retry`, or starts again.
 5. An unfinished search is reported as unknown, and never as a win or a loss.
 6. Every game ends, and has a winner.
 7. A hunt moves no frog, and never changes what `undo` goes back to.

@@ -76,7 +76,7 @@ Proved, of forced wins:
 - A search reports a real forced win, or else "unknown". It always ends, at most 361 positions past
   its budget, and only says "unknown" once the budget is spent.
 - Once the computer has announced a win, the announcement stands for the rest of the game (unless you
-  undo it or start again). No defense can win, or keep the game going past the move that was named.
+  take it back by `undo` or `retry`, or start again). No defense can win, or keep the game going past the move that was named.
 - Any win for the computer's team that `hunt` names, or that `proof` shows, is the announced one.
   The hunt that finds it says that it's announced, and a later one only names the move again.
 - The words of the announcement name that team and that move. When `hunt` names a team and a move,
@@ -86,6 +86,13 @@ Proved, of forced wins:
   After an announcement, it's the announced one. Whatever defense you try, it shows one game of
   allowed moves from there, which doesn't go past the named move or end in any other result.
 
+Proved, of reviews:
+- A verdict that names a win or a loss is true against any defense, by the move that it names. That
+  includes those that come from an announcement.
+- A win or a loss that can be forced within the six moves is never called unknown, and is given its
+  soonest move. The only later move that a verdict can name is the announced one.
+- The record that's reviewed is one game of allowed moves, which leads to where the game stands.
+
 Proved, of a session:
 - Whatever you type, the reply gets finished, and then it's a person's turn or the game is over.
 - Working out a reply doesn't crash. In particular, every plan that the search makes passes the check
@@ -93,6 +100,9 @@ Proved, of a session:
 - An allowed vault is played, and nothing else moves but the computer's answer. A refused one
   changes nothing.
 - `undo` restores the game, and the win that `proof` shows, as they were before your last move.
+- `retry` goes back to just before any move that a person made, and leaves and prints just what
+  `undo` would on getting there. Any other `retry` changes nothing.
+- `review` changes nothing.
 - `hunt` moves no frog, and doesn't change what `undo` goes back to.
 - No command changes the computer's level or its team.
 
@@ -109,6 +119,9 @@ Only tested:
 - That the computer's winning moves are the very ones that `proof` shows. That they win in time is
   proved.
 - The lookahead's choice of move, compared with plain negamax. That the move is allowed is proved.
+- Which vaults an announcement covers in a review. That a review prints each verdict beside the right
+  vault, with the right counts, and that 40 moves take less than five seconds.
+- Which refusal `review` or `retry` gives.
 - That each option reaches the game, and each level gets its budget and its depth of lookahead.
 - That each typed line is read as the right command or vault, and that `proof` plays the defense
   that you typed.
