@@ -101,7 +101,7 @@ Proved, of a session:
   changes nothing.
 - `undo` restores the game, and the win that `proof` shows, as they were before your last move.
 - `retry` goes back to just before any move that a person made, and leaves and prints just what
-  `undo` would on getting there. Any other `retry` changes nothing.
+  `undo` would on getting there. A refused one changes nothing.
 - `review` changes nothing.
 - `hunt` moves no frog, and doesn't change what `undo` goes back to.
 - No command changes the computer's level or its team.
