@@ -1,7 +1,11 @@
 # Notes
 
 ## Open questions about the spec
-None.
+- **What should a gentle computer do with a forced win that needs two captures running?** It can't
+  both deliver that win and stay gentle, so today it never claims one. If the plan that a search
+  finds would capture twice running against any defense, the computer and `hunt` both say "unknown",
+  and it plays by its lookahead. It doesn't search again for a gentler plan, so it announces fewer
+  wins than it could. The other choice is to announce as before, and let that plan break rule 12.
 
 ## Rules that must always hold
 1. A frog lands on the exact reflection of its starting point in its partner, around the ring.
@@ -19,6 +23,9 @@ None.
    within its six moves is ever called unknown.
 10. A review changes nothing: not the game, nor `undo`, `proof` or the computer's later moves.
 11. A retry leaves everything just as that many undos would.
+12. A gentle computer doesn't capture on two of its moves in a row, even to win. Only its own moves
+    in the game as it now stands count.
+13. Without `--gentle`, nothing holds the computer back, and nothing ever holds a person back.
 
 ## Other rules that a player would notice
 - No position can repeat, so there are no draws. The ring's size is prime, so a team always has a
@@ -27,6 +34,11 @@ None.
 - The computer hunts before each move until it has announced a win, and then follows that plan,
   even if a poor defense allows a quicker one. The move that it or `hunt` names is a limit, and need
   not be the soonest possible.
+- A gentle computer that has just captured plays the vault to an empty meridian that its lookahead
+  rates best, and the first of equals. The lookahead still supposes that either team may capture on
+  any later move. Once it has announced a win, it plays that plan's vault instead, as rule 4 needs.
+- A gentle computer makes no remark about holding back. When a win of its own goes unclaimed, the
+  "unknown" gives the positions that were searched, which may be fewer than the budget.
 - If it proves that its opponent can win, it says so and plays on.
 - A search finishes the position that it's expanding, so it may go a few over its budget.
 - `hunt` always gets the bullfrog's budget. After an announcement, it doesn't search, and only
@@ -39,7 +51,8 @@ None.
 - Where that finds nothing, the computer's announcement counts, with its team and its move. It covers
   the last move before it, every move played since, and every other vault that the player had since.
   No other hunt counts, nor an announcement that was taken back.
-- A verdict is no announcement, and doesn't bind the computer after a retry.
+- A verdict is no announcement, and doesn't bind the computer after a retry. It may count on captures
+  that a gentle computer wouldn't make.
 - In `review`, a move that isn't known to win gets a count of the vaults that are, if there were any.
   Otherwise a losing move gets a count of the unknown vaults, if there were any. Moves that were taken
   back aren't listed.
