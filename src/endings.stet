@@ -75,3 +75,13 @@ pub proof fn nobody_is_ever_stuck(position: Position) {
     blocked_frogs_repeat(position, first, second, gaps)
   }
 }
+
+// A vault doubles a frog's distance from its partner, and doubling any gap again and again reaches
+// every other meridian. So a frog can only lack a vault to an empty one if the ring is full.
+pub proof fn nobody_has_to_capture(position: Position) {
+  require not position.is_over()
+
+  claim if position.ring.has(none) {
+    any move: Move { position.allows(move) and not position.is_capture(move) }
+  }
+}

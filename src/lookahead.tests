@@ -27,6 +27,20 @@ test "pruning never changes its choice, which is the first of the best moves" {
   expect best_move(position, depth) == plain_choice
 }
 
+test "when it may not capture, it picks the first of the best vaults to an empty meridian" {
+  position = model.random_position(each(0..40), quiet_moves: each(0, 2))
+  depth = each(1..=3)
+  quiet_moves = position.moves().filter(move => position.ring[move.landing()] is none)
+  plain_choice = quiet_moves.min_by(move => plain_score(position.after(move), depth - 1))
+  expect best_move(position, depth, may_capture: false) == plain_choice
+}
+
+test "when it may not capture, it passes up even a capture that would win" {
+  position = parse_position("1 2 / 4 7")
+  expect position.after(best_move(position, 1)).is_over()
+  expect position.after(best_move(position, 1, may_capture: false)).frog_count(:red) == 2
+}
+
 test "it counts frogs, and values laps more when one frog has them all" {
   expect estimate(parse_position("1 2 3 / 4 7")) == frog_value
   expect estimate(parse_position("1+4 2 / 4+2 7+2")) > 0

@@ -126,6 +126,16 @@ pub fn Position.allows(self, move: Move) -> Bool {
   @refusal(move) is none
 }
 
+// Says whether an allowed vault takes a frog.
+pub fn Position.is_capture(self, move: Move) -> Bool {
+  claim if @allows(move) {
+    enemy = @to_move.opponent()
+    result == (@after(move).frog_count(enemy) < @frog_count(enemy))
+  }
+
+  @ring[move.landing()] is not none
+}
+
 pub fn Position.moves(self) -> List<Move> {
   claim every move: Move { result.has(move) == @allows(move) }
   claim result.size <= most_moves
