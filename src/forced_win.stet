@@ -86,6 +86,45 @@ fn Plan.wins(self, team: Team, position: Position) -> Bool {
   true
 }
 
+// Says that no line of a plan has `team` capture on two of its moves in a row. `has_captured` is
+// whether its last move before the plan was a capture.
+pub spec fn stays_gentle(plan: Plan, team: Team, position: Position, has_captured: Bool) -> Bool {
+  decreases plan.length
+
+  every branch in plan.branches {
+    position.allows(branch.move)
+      and branch.rest.length < plan.length
+      and if position.to_move == team {
+        not (has_captured and position.is_capture(branch.move))
+          and stays_gentle(
+            branch.rest,
+            team,
+            position.after(branch.move),
+            position.is_capture(branch.move),
+          )
+      } else {
+        stays_gentle(branch.rest, team, position.after(branch.move), has_captured)
+      }
+  }
+}
+
+pub fn Plan.is_gentle(self, team: Team, position: Position, has_captured: Bool) -> Bool {
+  decreases @length
+
+  claim result == stays_gentle(self, team, position, has_captured)
+
+  is_own_turn = position.to_move == team
+  for branch in @branches {
+    if not position.allows(branch.move) or branch.rest.length >= @length { return false }
+    captures = is_own_turn and position.is_capture(branch.move)
+    if has_captured and captures { return false }
+    last_captured = if is_own_turn { captures } else { has_captured }
+    if not branch.rest.is_gentle(team, position.after(branch.move), last_captured) { return false }
+  }
+
+  true
+}
+
 pub type ForcedWin {
   pub readonly winner: Team,
   pub readonly position: Position,
