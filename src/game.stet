@@ -21,9 +21,12 @@ pub fn Announcement.deadline(self) -> Int { @moves_played + @win.plan.length }
 // A move of the game, and the position that it was played from.
 pub data PlayedMove { position: Position, move: Move }
 
+fn PlayedMove.is_capture(self) -> Bool { @position.is_capture(@move) }
+
 pub type Game {
   pub readonly position: Position,
   pub readonly computer: Team?,  // This is none if two people are playing.
+  pub readonly is_gentle: Bool,  // A gentle computer never captures twice running.
   pub readonly moves_played: Size = 0,
   pub readonly announcement: Announcement? = none,
   rest_of_win: ForcedWin? = none,
@@ -100,17 +103,23 @@ pub proof fn announcement_stays_true(game: Game) {
   }
 }
 
-pub fn Game.new(position: Position, computer: Team?) -> Game {
+pub fn Game.new(position: Position, computer: Team?, is_gentle: Bool = false) -> Game {
   proved require not position.is_over()
 
   claim result.position == position and result.computer == computer
   claim result.moves_played == 0 and result.announcement is none
 
-  Game { position, computer }
+  Game { position, computer, is_gentle }
 }
 
 pub fn Game.is_computers_turn(self) -> Bool {
   not @position.is_over() and @computer == @position.to_move
+}
+
+// Says whether the computer's own last move was a capture.
+fn Game.has_just_captured(self) -> Bool {
+  last = @record.last_where(played => played.position.to_move == @computer) else return false
+  last.is_capture()
 }
 
 // Plays a person's move, or fails with a Refusal.
@@ -125,7 +134,8 @@ pub fn Game.play(edit self, move: Move) {
 }
 
 // Hunts for a forced win by either team, on either's turn. If it finds the computer's, the computer
-// announces that win, and follows its plan from then on.
+// announces that win, and follows its plan from then on. A gentle computer couldn't follow a plan
+// that captures twice running, so whether it can win is then still unknown.
 pub fn Game.hunt(edit self, level: Level) -> Report {
   proved require @announcement is none and not @position.is_over()
 
@@ -139,6 +149,10 @@ pub fn Game.hunt(edit self, level: Level) -> Report {
 
   report = proof_search.hunt(@position, level.budget)
   if report.verdict is :forced(win) and win.winner == @computer {
+    if @is_gentle and not win.plan.is_gentle(win.winner, @position, @has_just_captured()) {
+      return Report { ..report, verdict: :unknown }
+    }
+
     @announcement = Announcement { win, moves_played: @moves_played }
     @rest_of_win = win
   }
@@ -179,7 +193,11 @@ pub fn Game.play_computer(edit self, level: Level) -> ComputerTurn {
   move = if @rest_of_win is some(rest) {
     rest.next_move()
   } else {
-    lookahead.best_move(@position, level.depth)
+    lookahead.best_move(
+      @position,
+      level.depth,
+      may_capture: not (@is_gentle and @has_just_captured()),
+    )
   }
 
   @advance(move)

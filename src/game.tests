@@ -1,6 +1,22 @@
+import random
 import ./model
 import ./notation { parse_position }
 import ./openings
+
+// Says whether the player lost a frog to two of the computer's moves in a row.
+fn has_captured_twice(game: Game) -> Bool {
+  var has_captured = false
+  for played in game.record {
+    if played.position.to_move != game.computer { continue }
+    player = played.position.to_move.opponent()
+    captures =
+      played.position.after(played.move).frog_count(player) < played.position.frog_count(player)
+    if has_captured and captures { return true }
+    has_captured = captures
+  }
+
+  false
+}
 
 // Tries every pair of meridians at each of the defender's turns, and returns how many games that
 // made.
@@ -8,6 +24,7 @@ fn play_every_defense(game: Game, deadline: Int) -> Int {
   if game.position.is_over() {
     expect model.winner_within(game.position, 0) == game.computer
     expect game.moves_played <= deadline
+    expect not (game.is_gentle and has_captured_twice(game))
     return 1
   }
 
@@ -91,4 +108,69 @@ test "with no forced win, the computer looks as far ahead as its level says" {
   position = openings.position(each(1..=4))
   var game = Game(position, :green)
   expect game.play_computer(level).move == lookahead.best_move(position, depth)
+}
+
+test "a gentle computer delivers what it announces against every defense, and stays gentle" {
+  set_time_limit(120s)
+  is_own_turn = each(true, false)
+  var games = 0, longest = 0
+  for seed in 0..120 {
+    position = model.random_position(seed, quiet_moves: 3)
+    computer = if is_own_turn { position.to_move } else { position.to_move.opponent() }
+    var game = Game(position, computer, is_gentle: true)
+    if is_own_turn { _ = game.play_computer(:frog) } else { _ = game.hunt(:frog) }
+    announced = game.announcement else continue
+    games += play_every_defense(game, announced.deadline())
+    longest = max(longest, announced.deadline())
+  }
+
+  expect games > 200 and longest >= 5
+}
+
+test "a gentle computer doesn't claim a win that needs two captures running" {
+  start = parse_position("2 5 9 / 3 6 18")
+  expect Game(start, :green).play_computer(:frog).hunt?.verdict is some(:forced(_))
+
+  var game = Game(start, :green, is_gentle: true)
+  turn = game.play_computer(:frog)
+  expect turn.hunt?.verdict is some(:unknown) and game.announcement is none
+  expect turn.move == lookahead.best_move(start, 3)
+}
+
+test "a gentle computer still names its opponent's win, however rough" {
+  start = parse_position("2 5 9 / 3 6 18")
+  var game = Game(start, :red, is_gentle: true)
+  expect game.hunt(:frog) == proof_search.hunt(start, Level.frog.budget)
+}
+
+test "a gentle computer plays as any other does, except where that would capture twice running" {
+  set_time_limit(120s)
+  level = each(Level.tadpole, Level.frog)
+  var held_back = 0, announced = 0
+  for seed in 0..40 {
+    var game = Game(openings.position(seed % 8 + 1), Team.all[seed / 8 % 2], is_gentle: true)
+    var rng = random.new(seed), has_captured = false
+    while rng.choice(game.position.moves()) is some(move) {
+      if not game.is_computers_turn() {
+        game.play(move)
+        continue
+      }
+
+      position = game.position
+      turn = game.play_computer(level)
+      if game.announcement is none {
+        expect turn.move == lookahead.best_move(position, level.depth, not has_captured)
+        if turn.move != lookahead.best_move(position, level.depth) { held_back += 1 }
+      } else if turn.hunt is some(report) {
+        expect report == proof_search.hunt(position, level.budget)
+        announced += 1
+      }
+
+      has_captured = position.ring[turn.move.landing()] is not none
+    }
+
+    expect not has_captured_twice(game)
+  }
+
+  expect held_back >= 10 and announced >= 10
 }
