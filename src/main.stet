@@ -17,6 +17,7 @@ table Computer | team: Team? {
 data Options {
   level: Level = :frog,          // how well the computer plays
   computer: Computer = :red,     // the computer's team
+  gentle: Bool,                  // the computer never captures on two of its moves in a row
   opening: openings.Number = 1,  // which opening to start from
   position: Text?,               // start from these frogs instead, as in "1 5+2 / 3 7"
 }
@@ -39,7 +40,7 @@ fn converse(edit session: Session) {
 fn main() -> u8 {
   options = cli.read<Options>("leapfrog") catch e { return cli.report(e) }
   start = options.start() catch e { return io.report(2, "leapfrog: --position: {e.message}") }
-  var session = Session(start, options.computer.team, options.level)
+  var session = Session(start, options.computer.team, options.level, options.gentle)
   converse(edit session) catch e { return io.report(1, "leapfrog: {e}") }
 
   0

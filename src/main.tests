@@ -58,3 +58,113 @@ test "a bad option exits with 2" with scenarios {
     }
   })
 }
+
+// Returns the lines of the output that tell of a move.
+fn moves_played(arguments: Str, input: Str) -> List<Text> {
+  ended = run_command(arguments, input: input)
+  expect ended.exit_code == 0
+  ended.stdout.lines().filter(line => line.cut('.').0.to_int() is not none).map(line => "{line}")
+}
+
+test "with --gentle, the computer waits a move between captures, and without it, it doesn't"
+    with scenarios {
+  scenarios.run(main, autostart: false, () => {
+    expect moves_played("--gentle --level tadpole --opening 1", "1 8\n5 15\n16 4\n") == [
+      "1. Green: 1 over 8 to 15",
+      "2. Red: 3 over 15 to 8, +1 lap, capture",
+      "3. Green: 5 over 15 to 6, +1 lap",
+      "4. Red: 8 over 6 to 4, +2 laps",
+      "5. Green: 16 over 4 to 11, +1 lap",
+      "6. Red: 18 over 7 to 15, +1 lap, capture",
+    ]
+
+    expect moves_played("--level tadpole --opening 1", "1 8\n5 15\n") == [
+      "1. Green: 1 over 8 to 15",
+      "2. Red: 3 over 15 to 8, +1 lap, capture",
+      "3. Green: 5 over 15 to 6, +1 lap",
+      "4. Red: 8 over 7 to 6, +2 laps, capture",
+    ]
+  })
+}
+
+test "the player's captures don't hold a gentle computer back, and aren't held back"
+    with scenarios {
+  scenarios.run(main, autostart: false, () => {
+    expect moves_played(`--gentle --position "2 5 9 11 / 0 10 15 16"`, "2 9\n9 10\n") == [
+      "1. Green: 2 over 9 to 16, capture",
+      "2. Red: 0 over 15 to 11, +1 lap, capture",
+      "3. Green: 9 over 10 to 11, capture",
+      "4. Red: 15 over 11 to 7, +2 laps",
+    ]
+  })
+}
+
+test "a capture that undo takes back doesn't count, and one that still stands does" with scenarios {
+  scenarios.run(main, autostart: false, () => {
+    expect moves_played(
+      "--gentle --level tadpole --opening 1",
+      "1 8\nundo\n1 8\n5 15\nundo\n5 15\n",
+    )
+      == [
+        "1. Green: 1 over 8 to 15",
+        "2. Red: 3 over 15 to 8, +1 lap, capture",
+        "1. Green: 1 over 8 to 15",
+        "2. Red: 3 over 15 to 8, +1 lap, capture",
+        "3. Green: 5 over 15 to 6, +1 lap",
+        "4. Red: 8 over 6 to 4, +2 laps",
+        "3. Green: 5 over 15 to 6, +1 lap",
+        "4. Red: 8 over 6 to 4, +2 laps",
+      ]
+  })
+}
+
+test "so it is with retry, and when the gentle computer is Green" with scenarios {
+  scenarios.run(main, autostart: false, () => {
+    expect moves_played(
+      "--gentle --level tadpole --opening 7 --computer green",
+      "10 12\n2 6\n10 0\nretry 4\n2 6\n",
+    )
+      == [
+        "1. Green: 4 over 2 to 0, +2 laps",
+        "2. Red: 10 over 12 to 14",
+        "3. Green: 1 over 0 to 18, +1 lap, capture",
+        "4. Red: 2 over 6 to 10",
+        "5. Green: 18 over 10 to 2, +2 laps",
+        "6. Red: 10 over 0 to 9, +1 lap",
+        "7. Green: 0 over 14 to 9, +1 lap, capture",
+        "4. Red: 2 over 6 to 10",
+        "5. Green: 18 over 10 to 2, +2 laps",
+      ]
+  })
+}
+
+test "a new game has no capture to count, and the computer stays gentle" with scenarios {
+  scenarios.run(main, autostart: false, () => {
+    expect moves_played("--gentle --level tadpole --opening 1", "1 8\nnew\n1 8\n5 15\n") == [
+      "1. Green: 1 over 8 to 15",
+      "2. Red: 3 over 15 to 8, +1 lap, capture",
+      "1. Green: 1 over 8 to 15",
+      "2. Red: 3 over 15 to 8, +1 lap, capture",
+      "3. Green: 5 over 15 to 6, +1 lap",
+      "4. Red: 8 over 6 to 4, +2 laps",
+    ]
+  })
+}
+
+test "two people may capture as often as they like with --gentle" with scenarios {
+  scenarios.run(main, autostart: false, () => {
+    expect moves_played("--gentle --opening 1 --computer off", "1 8\n3 15\n15 7\n8 16\n") == [
+      "1. Green: 1 over 8 to 15",
+      "2. Red: 3 over 15 to 8, +1 lap, capture",
+      "3. Green: 15 over 7 to 18, +1 lap, capture",
+      "4. Red: 8 over 16 to 5, +1 lap, capture",
+    ]
+  })
+}
+
+test "--gentle takes no value, and --help lists it" with scenarios {
+  scenarios.run(main, autostart: false, () => {
+    expect run_command("--gentle yes").exit_code == 2
+    expect run_command("--help").stdout.contains("\n  --gentle  ")
+  })
+}

@@ -107,13 +107,18 @@ pub spec fn awaits_player(session: Session) -> Bool {
   session.game.position.is_over() or session.game.computer != session.game.position.to_move
 }
 
-pub fn Session.new(position: Position, computer: Team?, level: Level) -> Session {
+pub fn Session.new(
+  position: Position,
+  computer: Team?,
+  level: Level,
+  is_gentle: Bool = false,
+) -> Session {
   proved require not position.is_over()
 
   claim result.game.position == position and result.game.computer == computer
   claim result.level == level
 
-  Session { first_position: position, game: Game(position, computer), level }
+  Session { first_position: position, game: Game(position, computer, is_gentle), level }
 }
 
 // Call this before `respond`, since it makes the first move if that's the computer's.
@@ -172,7 +177,7 @@ fn Session.start(edit self) -> Text {
 fn Session.restart(edit self, position: Position) -> Text {
   proved require not position.is_over()
 
-  self = Session(position, @game.computer, @level)
+  self = Session(position, @game.computer, @level, @game.is_gentle)
   @start()
 }
 

@@ -415,6 +415,12 @@ test "another opening keeps them too, and is where the next new game starts" {
   expect session.say("new") == said
 }
 
+test "a gentle computer stays gentle in another opening" {
+  var session = Session(openings.position(2), :red, :tadpole, is_gentle: true)
+  _ = session.say("new 1")
+  expect session == Session(openings.position(1), :red, :tadpole, is_gentle: true)
+}
+
 type Step =
   | allowed_move(u8)
   | any_move(Move)
