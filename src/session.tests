@@ -421,6 +421,43 @@ test "a gentle computer stays gentle in another opening" {
   expect session == Session(openings.position(1), :red, :tadpole, is_gentle: true)
 }
 
+// Green can force a win from here, but some defenses make its plan capture twice running.
+fn gentle_green() -> Session {
+  Session(notation.parse_position("2 5 9 / 3 6 18"), :green, :frog, is_gentle: true)
+}
+
+test "neither a gentle computer nor a hunt names a win that it couldn't deliver" {
+  var session = gentle_green()
+  expect session.greet()
+    .contains("\nGreen's hunt for a forced win: unknown (stopped after 5,349 positions).\n")
+  expect session.say("hunt")
+    == ["The hunt for a forced win: unknown (stopped after 3,032 positions)."]
+  expect session.say("proof") == ["No forced win has been found in this game."]
+
+  // 2 over 3 would now capture again, and win.
+  expect session.say("6 5") == [
+    "2. Red: 6 over 5 to 4, +2 laps",
+    "Green's hunt for a forced win: unknown (stopped after 2 positions).",
+    "3. Green: 5 over 3 to 1, +2 laps",
+    "Red to move.",
+  ]
+}
+
+test "a gentle computer announces a win that it can deliver, even just after a capture" {
+  var session = gentle_green()
+  expect session.greet().contains("\n1. Green: 9 over 6 to 3, +2 laps, capture\n")
+  expect session.say("18 6")[1..3]
+    == ["Green announces a forced win, by move 5 at the latest.", "3. Green: 5 over 6 to 7"]
+}
+
+test "a review judges the capture that a gentle computer passed up" {
+  var session = gentle_green()
+  _ = session.greet()
+  _ = session.say("6 5")
+  while session.game.position.moves().last() is some(move) { _ = session.say(as_typed(move)) }
+  expect session.say("review 3").has("  2 over 3 to 4, capture  (wins by move 3)")
+}
+
 type Step =
   | allowed_move(u8)
   | any_move(Move)

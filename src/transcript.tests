@@ -13,6 +13,8 @@ data Promise { made_after: Int, by_move: Int }
 type Listener {
   position: Position,
   computer: Team,
+  is_gentle: Bool,
+  has_computer_just_captured: Bool = false,
   moves_heard: Int = 0,
   move_lines: List<Text> = [],
   last_to_vault: Frog? = none,
@@ -52,6 +54,12 @@ fn Listener.hear(edit self, reply: Str) {
       if @promise is not none {
         @promised_moves.push(line)
         if @position.to_move != @computer { @defenses.push("{from} {over}") }
+      }
+
+      if @position.to_move == @computer {
+        captures = line.ends_with(", capture")
+        expect not (@is_gentle and @has_computer_just_captured and captures)
+        @has_computer_just_captured = captures
       }
 
       @position = @position.after(move)
@@ -98,9 +106,16 @@ fn is_quick_to_hunt(position: Position) -> Bool {
 }
 
 // Plays at random against the computer, and returns what was promised.
-fn play_and_listen(seed: Int, computer: Team, level: Level, detours: [Detour] = []) -> Promise? {
+fn play_and_listen(
+  seed: Int,
+  computer: Team,
+  level: Level,
+  detours: [Detour] = [],
+  is_gentle: Bool = false,
+) -> Promise? {
   start = model.random_position(seed, quiet_moves: 2)
-  var session = Session(start, computer, level), listener = Listener { position: start, computer }
+  var session = Session(start, computer, level, is_gentle)
+  var listener = Listener { position: start, computer, is_gentle }
   var rng = random.new(seed), reply = session.greet()
   var before_moves = List<Listener>(), detours_left = detours
   listener.hear(reply)
@@ -125,7 +140,7 @@ fn play_and_listen(seed: Int, computer: Team, level: Level, detours: [Detour] = 
       }
       :new => {
         reply = reply_to(edit session, "new")
-        listener = Listener { position: start, computer }
+        listener = Listener { position: start, computer, is_gentle }
         listener.hear(reply)
         before_moves.clear()
         continue
@@ -197,4 +212,13 @@ test "that includes long wins that a hunt names before the computer has found th
   }
 
   expect long_wins > 0
+}
+
+test "a gentle computer keeps its word too, and never captures twice running" (
+  seed: Int,
+  computer: Team,
+  detours: List<Detour>,
+) {
+  set_time_limit(120s)
+  _ = play_and_listen(seed, computer, :tadpole, detours, is_gentle: true)
 }

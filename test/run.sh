@@ -22,6 +22,11 @@ grep -q "^Green's hunt for a forced win: unknown (stopped after 2,000,0.. positi
 # It then looks six moves ahead. Every other depth from one to seven picks another vault here.
 grep -qx '1. Green: 8 over 1 to 13, +1 lap' out
 
+# A gentle bullfrog passes up a second capture too, though that one would win.
+echo '6 5' | "$PROGRAM" --gentle --computer green --level bullfrog --position '2 5 9 / 3 6 18' > out
+grep -q '^1\. Green: .*, capture$' out
+grep '^3\. Green: ' out | grep -qv 'capture$'
+
 # A game of 40 moves is reviewed within five seconds. Both teams keep their frogs and many vaults
 # open in this one, which was the slowest of those that were tried.
 {
