@@ -76,12 +76,31 @@ pub proof fn nobody_is_ever_stuck(position: Position) {
   }
 }
 
-// A vault doubles a frog's distance from its partner, and doubling any gap again and again reaches
-// every other meridian. So a frog can only lack a vault to an empty one if the ring is full.
+// A frog lands twice as far away as its partner is, and doubling any gap again and again reaches
+// every other meridian. So if none of a frog's vaults lands on an empty one, the ring is full.
+proof fn doubling_fills_the_ring(position: Position, from: Meridian, partner: Meridian) {
+  require partner != from, position.ring[from] is not none, position.ring[partner] is not none
+  require every over in 0..meridian_count {
+    over == from
+      or position.ring[over] is none
+      or position.ring[Move { from, over }.landing()] is not none
+  }
+
+  claim not position.ring.has(none) by { cases from }
+}
+
 pub proof fn nobody_has_to_capture(position: Position) {
   require not position.is_over()
 
   claim if position.ring.has(none) {
     any move: Move { position.allows(move) and not position.is_capture(move) }
+  }
+
+  if every move: Move { not position.allows(move) or position.is_capture(move) } {
+    team = position.to_move
+    from = position.ring.find_where(spot => spot is some(frog) and frog.team == team) else return
+    enemy = position.ring.find_where(spot => spot is some(frog) and frog.team == team.opponent())
+      else return
+    doubling_fills_the_ring(position, from, enemy)
   }
 }

@@ -166,6 +166,7 @@ pub fn ForcedWin.after(self, move: Move) -> ForcedWin? {
     rest.winner == @winner
       and rest.position == @position.after(move)
       and rest.plan.length < @plan.length
+      and any taken in @plan.branches { taken.move == move and taken.rest == rest.plan }
   }
 
   branch = try @plan.branches.first_where(branch => branch.move == move)

@@ -1,5 +1,5 @@
 // A game in progress, and the computer's promise to win it.
-import ./forced_win { ForcedWin, can_force_win, winning_plan_forces_win }
+import ./forced_win { ForcedWin, can_force_win, stays_gentle, winning_plan_forces_win }
 import ./lookahead
 import ./proof_search { Report }
 import ./rules { Move, Position, Team, has_both_teams }
@@ -20,8 +20,6 @@ pub fn Announcement.deadline(self) -> Int { @moves_played + @win.plan.length }
 
 // A move of the game, and the position that it was played from.
 pub data PlayedMove { position: Position, move: Move }
-
-fn PlayedMove.is_capture(self) -> Bool { @position.is_capture(@move) }
 
 pub type Game {
   pub readonly position: Position,
@@ -68,6 +66,19 @@ pub type Game {
     }
   }
 
+  // A gentle computer has never captured on two of its moves in a row, and doesn't plan to.
+  claim if @is_gentle {
+    every at in 2..@record.size {
+      not (is_computers_capture(self, at - 2) and is_computers_capture(self, at))
+    }
+  }
+
+  claim if @is_gentle and @rest_of_win is some(rest) {
+    stays_gentle(rest.plan, rest.winner, @position, has_captured(self))
+  }
+
+  claim every method { @is_gentle == old @is_gentle }
+
   // An announcement is never withdrawn or changed.
   claim every method {
     old @announcement is none or @announcement == old @announcement
@@ -76,6 +87,44 @@ pub type Game {
 // Returns where the game stood after this many moves.
 pub spec fn position_after(game: Game, moves: Int) -> Position {
   if 0 <= moves < game.record.size { game.record[moves].position } else { game.position }
+}
+
+// `at` counts the game's moves from 0.
+spec fn is_computers_capture(game: Game, at: Int) -> Bool {
+  game.record.get(at) is some(played)
+    and played.position.to_move == game.computer
+    and played.position.is_capture(played.move)
+}
+
+// The teams take turns, so the computer's last move is one of the last two.
+spec fn has_captured(game: Game) -> Bool {
+  is_computers_capture(game, game.record.size - 1)
+    or is_computers_capture(game, game.record.size - 2)
+}
+
+// Against a gentle computer, the player never loses two frogs within four moves of the game.
+pub proof fn player_has_time_to_recover(game: Game, player: Team, moves: Int) {
+  require game.is_gentle, game.computer == player.opponent(), 0 <= moves <= game.moves_played
+
+  claim every later in moves..=min(moves + 4, game.moves_played) {
+    position_after(game, later).frog_count(player)
+      >= position_after(game, moves).frog_count(player) - 1
+  }
+
+  only_a_capture_costs_a_frog(game, player, moves)
+  only_a_capture_costs_a_frog(game, player, moves + 1)
+  only_a_capture_costs_a_frog(game, player, moves + 2)
+  only_a_capture_costs_a_frog(game, player, moves + 3)
+}
+
+proof fn only_a_capture_costs_a_frog(game: Game, player: Team, at: Int) {
+  require game.computer == player.opponent(), at >= 0
+
+  claim position_after(game, at + 1).frog_count(player)
+    == position_after(game, at).frog_count(player)
+      - if is_computers_capture(game, at) { 1 } else { 0 }
+  claim at >= game.moves_played
+    or position_after(game, at + 1).to_move != position_after(game, at).to_move
 }
 
 // Says that the game really stood at a win's position after the number of moves that it counts
@@ -108,6 +157,7 @@ pub fn Game.new(position: Position, computer: Team?, is_gentle: Bool = false) ->
 
   claim result.position == position and result.computer == computer
   claim result.moves_played == 0 and result.announcement is none
+  claim result.is_gentle == is_gentle
 
   Game { position, computer, is_gentle }
 }
@@ -118,8 +168,10 @@ pub fn Game.is_computers_turn(self) -> Bool {
 
 // Says whether the computer's own last move was a capture.
 fn Game.has_just_captured(self) -> Bool {
+  claim result == has_captured(self)
+
   last = @record.last_where(played => played.position.to_move == @computer) else return false
-  last.is_capture()
+  last.position.is_capture(last.move)
 }
 
 // Plays a person's move, or fails with a Refusal.
@@ -146,6 +198,17 @@ pub fn Game.hunt(edit self, level: Level) -> Report {
   } else {
     self == old self
   }
+
+  // It holds back no other finding than a gentle computer's own win that isn't gentle.
+  claim last proof_search.hunt returned found
+    and if @is_gentle
+        and found.verdict is :forced(win)
+        and win.winner == @computer
+        and not stays_gentle(win.plan, win.winner, @position, has_captured(self)) {
+          result.verdict is :unknown
+        } else {
+          result == found
+        }
 
   report = proof_search.hunt(@position, level.budget)
   if report.verdict is :forced(win) and win.winner == @computer {
@@ -189,6 +252,11 @@ pub fn Game.play_computer(edit self, level: Level) -> ComputerTurn {
     }
   }
 
+  // The lookahead is denied its captures only when a gentle computer has just made one.
+  claim before lookahead.best_move(_, _, may_capture) {
+    may_capture == not (old @is_gentle and has_captured(old self))
+  }
+
   hunt: Report? = if @announcement is none { @hunt(level) } else { none }
   move = if @rest_of_win is some(rest) {
     rest.next_move()
@@ -215,6 +283,9 @@ pub spec fn is_one_move_on(earlier: Game, move: Move, later: Game) -> Bool {
 fn Game.advance(edit self, move: Move) {
   proved require @position.allows(move)
   proved require if @rest_of_win is some(rest) and @is_computers_turn() { move == rest.next_move() }
+  proved require if @is_gentle and @is_computers_turn() and has_captured(self) {
+    not @position.is_capture(move)
+  }
 
   claim is_one_move_on(old self, move, self)
 

@@ -78,9 +78,12 @@ pub type Session {
       or any earlier in @history { earlier.game.moves_played == at }
   }
 
-  // No command changes the computer's level or its team.
+  // No command changes the computer's level, its team or whether it's gentle.
+  claim every earlier in @history { earlier.game.is_gentle == @game.is_gentle }
   claim every method {
-    @level == old @level and @game.computer == old @game.computer
+    @level == old @level
+      and @game.computer == old @game.computer
+      and @game.is_gentle == old @game.is_gentle
   }
 
 // The win that `proof` shows comes from this game, and counts its moves as the game did. Once the
@@ -116,7 +119,7 @@ pub fn Session.new(
   proved require not position.is_over()
 
   claim result.game.position == position and result.game.computer == computer
-  claim result.level == level
+  claim result.level == level and result.game.is_gentle == is_gentle
 
   Session { first_position: position, game: Game(position, computer, is_gentle), level }
 }
