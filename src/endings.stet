@@ -86,7 +86,7 @@ proof fn doubling_fills_the_ring(position: Position, from: Meridian, partner: Me
       or position.ring[Move { from, over }.landing()] is not none
   }
 
-  claim not position.ring.has(none) by { cases from }
+  claim not position.ring.has(none)
 }
 
 pub proof fn nobody_has_to_capture(position: Position) {
