@@ -29,6 +29,7 @@ green frog with two laps. Each frog has its own, and they're lost with it.
     stet build
     tmp/main                                      # you're Green, and the computer is Red
     tmp/main --level tadpole                      # or frog (the default), or bullfrog
+    tmp/main --level tadpole --gentle             # for a beginner: no two captures running
     tmp/main --computer green --opening 3         # there are eight openings
     tmp/main --computer off                       # for two people
     tmp/main --position "1 2 / 17 18+4"           # Green's frogs / Red's, and +4 is four laps
@@ -53,6 +54,11 @@ Once it finds a win, it announces it, and plays the plan that `proof` shows. You
 gets the largest search. If that finds a win for the computer's team, the computer announces it and
 plays it too, at every level. The move that's named is a limit, and need not be the soonest.
 
+With `--gentle`, at any level, the computer follows a capture with a vault to an empty meridian, so
+you get a move to recover in. It holds back even when a second capture would win. So it only
+announces a win if its plan never captures twice running. Of any other win for its team, it and
+`hunt` say "unknown".
+
 A review says `wins by move 12`, `loses by move 12` or `unknown` of each vault. It looks six moves
 ahead, and knows of a longer win only if the computer announced it.
 
@@ -74,7 +80,8 @@ Proved, of the rules:
 
 Proved, of forced wins:
 - A search reports a real forced win, or else "unknown". It always ends, at most 361 positions past
-  its budget, and only says "unknown" once the budget is spent.
+  its budget, and only says "unknown" once the budget is spent. The one exception is a gentle
+  computer's own win whose plan captures twice running, which is reported as unknown too.
 - Once the computer has announced a win, the announcement stands for the rest of the game (unless you
   take it back by `undo` or `retry`, or start again). No defense can win, or keep the game going past the move that was named.
 - Any win for the computer's team that `hunt` names, or that `proof` shows, is the announced one.
@@ -85,6 +92,12 @@ Proved, of forced wins:
 - The win that `proof` shows comes from this game, and is dated by the move at which it was found.
   After an announcement, it's the announced one. Whatever defense you try, it shows one game of
   allowed moves from there, which doesn't go past the named move or end in any other result.
+
+Proved, of a gentle computer:
+- It never captures on two of its moves in a row, in the game as it stands. So you never lose two
+  frogs within four moves, counting both teams'.
+- It always has a vault to an empty meridian, and all that's said above of announcements holds for it.
+- The lookahead is denied its captures only when the computer is gentle and its own last move was one.
 
 Proved, of reviews:
 - A verdict that names a win or a loss is true against any defense, by the move that it names. That
@@ -104,7 +117,7 @@ Proved, of a session:
   `undo` would on getting there. A refused one changes nothing.
 - `review` changes nothing.
 - `hunt` moves no frog, and doesn't change what `undo` goes back to.
-- No command changes the computer's level or its team.
+- No command changes the computer's level, its team or whether it's gentle.
 
 Where the proofs stop:
 - They don't say how long a reply takes, or that there's enough memory and stack for it.
@@ -118,7 +131,8 @@ Only tested:
   minimax. It can miss a longer win, or name a later move than it needs to.
 - That the computer's winning moves are the very ones that `proof` shows. That they win in time is
   proved.
-- The lookahead's choice of move, compared with plain negamax. That the move is allowed is proved.
+- The lookahead's choice of move, compared with plain negamax, with and without captures. That the
+  move is allowed is proved.
 - Which vaults an announcement covers in a review. That a review prints each verdict beside the right
   vault, with the right counts, and that 40 moves take less than five seconds.
 - Which refusal `review` or `retry` gives.
