@@ -80,36 +80,37 @@ Proved, of the rules:
 
 Proved, of forced wins:
 - A search reports a real forced win, or else "unknown". It always ends, at most 361 positions past
-  its budget, and only says "unknown" once the budget is spent. The one exception is a gentle
-  computer's own win whose plan captures twice running, which is reported as unknown too.
-- Once the computer has announced a win, the announcement stands for the rest of the game (unless you
-  take it back by `undo` or `retry`, or start again). No defense can win, or keep the game going past the move that was named.
-- Any win for the computer's team that `hunt` names, or that `proof` shows, is the announced one.
-  The hunt that finds it says that it's announced, and a later one only names the move again.
-- The words of the announcement name that team and that move. When `hunt` names a team and a move,
-  that team can force a win by then, from where the game stands. When the computer says that you
-  have a forced win, you had one before its move.
-- The win that `proof` shows comes from this game, and is dated by the move at which it was found.
-  After an announcement, it's the announced one. Whatever defense you try, it shows one game of
-  allowed moves from there, which doesn't go past the named move or end in any other result.
+  its limit.
+- It says "unknown" only when it has reached that limit, or when the plan that it found would have a
+  gentle computer capture twice running.
+- When the computer announces a win, it wins by the move that it names, against any defense. Only
+  `undo`, `retry` or `new` can take that back.
+- When `hunt` names a team and a move, that team can force a win by then, from where the game stands.
+  If it's the computer's team, that win is announced, and later hunts name the same move.
+- When the computer says that you have a forced win, you had one before its move.
+- `proof` starts from a position of this game, and numbers its moves as the game did. It shows a win
+  for the computer only if it's the announced one, and no other win after an announcement.
+- Whatever defense you try, `proof` shows only allowed moves, one after another. They don't go past
+  the named move, or end in a win for the other team.
 
 Proved, of a gentle computer:
 - It never captures on two of its moves in a row, in the game as it stands. So you never lose two
   frogs within four moves, counting both teams'.
-- It always has a vault to an empty meridian, and all that's said above of announcements holds for it.
-- The lookahead is denied its captures only when the computer is gentle and its own last move was one.
+- After a capture, it always has a vault to an empty meridian.
+- It delivers the wins that it announces, like any other computer.
+- When the computer chooses a move by looking ahead, it leaves out captures only if it's gentle and
+  its own last move was one.
 
 Proved, of reviews:
 - A verdict that names a win or a loss is true against any defense, by the move that it names. That
   includes those that come from an announcement.
 - A win or a loss that can be forced within the six moves is never called unknown, and is given its
   soonest move. The only later move that a verdict can name is the announced one.
-- The record that's reviewed is one game of allowed moves, which leads to where the game stands.
+- The moves that are reviewed are all allowed, and lead one after another to the final position.
 
 Proved, of a session:
 - Whatever you type, the reply gets finished, and then it's a person's turn or the game is over.
-- Working out a reply doesn't crash. In particular, every plan that the search makes passes the check
-  against all defenses, which still runs.
+- Working out a reply doesn't crash, apart from the cases under "Where the proofs stop".
 - An allowed vault is played, and nothing else moves but the computer's answer. A refused one
   changes nothing.
 - `undo` restores the game, and the win that `proof` shows, as they were before your last move.
@@ -120,25 +121,30 @@ Proved, of a session:
 - No command changes the computer's level, its team or whether it's gentle.
 
 Where the proofs stop:
-- They don't say how long a reply takes, or that there's enough memory and stack for it.
+- Except in the computer's own announcements, a forced win supposes that both teams may capture on
+  every move, even with `--gentle`. So `hunt` and `review` can miss a win of yours that depends on the
+  computer's holding back, and a review can even say that such a vault loses.
+- The proofs don't say how long a reply takes, or that there's enough memory and stack for it.
 - Two crashes are left out: a miswritten opening (all eight are tested), and a proof with more lines
   of play than 64 bits can count. Both are checked at run time.
-- The claims about words are about the pieces of a reply. That those pieces are put together and
-  printed is only tested, by playing whole games from the printed text.
+- What's proved of the program's words is proved of single sentences. Putting them together into a
+  reply and printing it is only tested, by playing whole games from the printed text.
 
 Only tested:
-- That the search finds wins of up to four moves, and the quickest ones, compared with plain
-  minimax. It can miss a longer win, or name a later move than it needs to.
+- That the search finds wins at all. Given 50,000 positions, it finds the quickest win of up to four
+  moves in the tests. The tadpole and the frog search less, and can miss even those. Any search can
+  miss a longer win, or name a later move than it needs to, so "unknown" doesn't mean that you're safe.
+- That you're told when a search has found a win for you.
 - That the computer's winning moves are the very ones that `proof` shows. That they win in time is
   proved.
-- The lookahead's choice of move, compared with plain negamax, with and without captures. That the
-  move is allowed is proved.
+- That looking ahead picks the best-rated vault and the first of equals, also when a gentle computer
+  may not capture. That the vault is allowed is proved.
 - Which vaults an announcement covers in a review. That a review prints each verdict beside the right
   vault, with the right counts, and that 40 moves take less than five seconds.
 - Which refusal `review` or `retry` gives.
-- That each option reaches the game, and each level gets its budget and its depth of lookahead.
+- That each option reaches the game, and each level searches and looks ahead as far as it should.
 - That each typed line is read as the right command or vault, and that `proof` plays the defense
   that you typed.
 - That `new` starts from the right position and keeps nothing else of the old game.
-- All other text, including the board, the teams' names, the numbers on moves and a proof's heading.
+- All other text, including the board, the teams' names, how a move is printed and a proof's heading.
 - Reading the command line and the input, writing the output, and the exit codes.
