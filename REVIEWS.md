@@ -56,3 +56,54 @@ NOTES.md names each of these, so they aren't counted as bugs.
    that it's the one that the lookahead rates best. With `--gentle --level tadpole --opening 7`, type
    `8 4`, `12 6`, `1 0` and `0 4`. Red captures at move 6, announces a win, and plays 18 over 8, where
    the lookahead's choice is 18 over 10. Keeping its word seems the better rule.
+
+## 2027-01-08, a second look, at `proof` and the player's own wins
+
+No new bug was found. There are three things about `proof` for the owner to decide. The code hasn't
+changed since the review above, so its bug and its questions still stand.
+
+### What was tried
+- Every line of 377 announced plans, 135 of them gentle, at every level and for both teams. That's
+  73,758 lines, each played out with `undo` and `retry` and checked by a separate model of the rules.
+  The computer always played the very moves that `proof` showed. The counts of lines and defenses,
+  the longest defense and the named move were all exact.
+- 206 wins that `hunt` found for the player, played by asking `proof` at each turn, with the
+  computer's real moves. All were won in time.
+- 300 games after `new` or `new N`, whose replies all matched those of a fresh run.
+- A pseudo-terminal, with an erased character, Ctrl-D within a line, stopping and resuming, a hangup,
+  and signals during a hunt. Also non-blocking pipes, a slow reader, and CRLF sent a byte at a time.
+- Repeated and misspelled options, and a game that the computer wins before the player has moved.
+- Memory. It didn't grow over 15 full hunts (80 MB at the peak) or 3,000 undos. A line of 25 million
+  words took 0.7 s and 550 MB, and a `proof` with five million defenses took 0.2 s.
+
+### For the owner to decide
+Each proof below is true, and starts where the last win was found, as README.md allows. So these
+aren't counted as bugs. The counts are from games against the tadpole and the frog, by a player that
+looks two moves ahead, and some of those games were the same.
+
+1. **After "Can you?", should `proof` follow the move that the computer really played?** Today it
+   shows the longest defense, and doesn't say that the game went another way. A player who copies its
+   answer can turn a won game into a lost one. With `--opening 5`, type `15 11`, `7 11` and `15 2`:
+
+       Red has found a forced win for Green. Can you?
+       6. Red: 4 over 2 to 0, +2 laps
+
+   Then `proof` shows a different move 6, which looks much the same:
+
+       6. Red: 4 over 1 to 17, +1 lap  (longest of 20 defenses)
+       7. Green: 1 over 12 to 4, +1 lap
+
+   Type `1 12`, and "Red announces a forced win, by move 14 at the latest." `8 2` would have won by
+   move 9, as `hunt` and then `proof` show. At a game's first "Can you?", the proof began with a move
+   that wasn't played in 1,593 of 2,502 games. Its answer wasn't allowed on the real board in 595, and
+   in 93 more the computer met it by announcing a win of its own.
+2. **Should the computer's smaller search replace a quicker win that the player's `hunt` found?** With
+   `--opening 6`, type `10 0`, `9 0`, `hunt` and `proof`. Green wins by move 11, starting with
+   `0 18`. Type that and `proof`, and it now says "Green wins by move 15". The plan that the player was
+   following is gone, though they kept to it, and another `hunt` still names move 11. The named move
+   got later in 6 of the 206 games.
+3. **Should a defense that's tried during the game start from the board as it stands?** With
+   `--opening 2`, type `8 5`, `hunt`, `9 5` and `proof 1 14`. It answers "Green has no frog on 1.",
+   though Green has one there now, and `moves` lists that vault. The proof is headed "Before move 3",
+   so the player has to repeat their moves since then, as in `proof 9 5, 1 14`. Neither `help` nor
+   README.md says to.
