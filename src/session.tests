@@ -247,6 +247,76 @@ test "in the middle of a game, the proof of an announcement names the same move 
   ]
 }
 
+// Types these lines, which have commas between them.
+fn Session.say_all(edit self, lines: Str) {
+  for line in lines.split(',') { _ = @say(line) }
+}
+
+test "after the computer's move, proof shows the rest of the player's win from the real board" {
+  var session = Session(openings.position(5), :red, :frog)
+  session.say_all("15 11, 7 11")
+  expect session.say("15 2")[1..3]
+    == ["Red has found a forced win for Green. Can you?", "6. Red: 4 over 2 to 0, +2 laps"]
+  expect session.say("proof") == [
+    "Before move 7:",
+    "Green wins by move 9. The proof has 20 lines of play.",
+    "  7. Green: 8 over 2 to 15, +1 lap",
+    "  8. Red: 0 over 1 to 2, capture  (longest of 20 defenses)",
+    "  9. Green: 15 over 1 to 6, +1 lap",
+    "  Green wins, with a frog that went around the world 5 times!",
+  ]
+}
+
+test "the proof of an announcement follows the game until it's over, and so does a typed defense" {
+  set_time_limit(120s)
+  var session = Session(openings.position(2), :red, :frog)
+  session.say_all("8 5, hunt")
+  whole = session.say("proof")
+  expect whole[..2] == ["Before move 3:", "Red wins by move 12. The proof has 662 lines of play."]
+
+  _ = session.say("9 5")
+  expect session.say("proof 1 14")[..4] == [
+    "Before move 5:",
+    "Red wins by move 12. The proof has 417 lines of play.",
+    "  5. Green: 1 over 14 to 8, +1 lap  (your try)",
+    "  6. Red: 2 over 5 to 8, capture",
+  ]
+
+  // A poor defense brings the proof's move forward, but not the announced one.
+  session.say_all("undo, 0 2")
+  expect session.say("proof") == [
+    "Before move 5:",
+    "Red wins by move 6. The proof has 8 lines of play.",
+    "  5. Green: 9 over 2 to 14, +1 lap, capture  (longest of 8 defenses)",
+    "  6. Red: 5 over 2 to 18, +1 lap, capture",
+    "  Red wins, since Green is down to one frog!",
+  ]
+  expect session.say("hunt") == ["Red can force a win by move 12. Type \"proof\" to see how."]
+
+  _ = session.say("9 2")
+  expect session.game.position.is_over() and session.say("proof") == whole
+}
+
+test "once the winner leaves the plan, proof starts where the win was found" {
+  var session = Session(notation.parse_position(lost_for_green), none, :frog)
+  _ = session.say("hunt")
+  whole = session.say("proof")
+  expect whole[..2] == ["Before move 1:", "Red wins by move 4. The proof has 20 lines of play."]
+
+  _ = session.say("10 12")
+  rest = session.say("proof")
+  expect rest[..3] == [
+    "Before move 2:",
+    "Red wins by move 4. The proof has 8 lines of play.",
+    "  2. Red: 17 over 11 to 5, +2 laps",
+  ]
+
+  _ = session.say("7 11")
+  expect session.say("proof") == whole
+  _ = session.say("undo")
+  expect session.say("proof") == rest
+}
+
 test "undo takes back a blunder, along with the announcement that it led to" {
   var session = against_red("1 2 / 17 18+4")
   expect session.say("undo") == ["There's no move of yours to take back."]
