@@ -26,6 +26,9 @@
 12. A gentle computer doesn't capture on two of its moves in a row, even to win. Only its own moves
     in the game as it now stands count.
 13. Without `--gentle`, nothing holds the computer back, and nothing ever holds a person back.
+14. While an unfinished game has kept to a plan, the winner can follow `proof` and win by the move
+    that it names. A game has kept to a plan if all the winner's moves since it was found were the
+    plan's.
 
 ## Other rules that a player would notice
 - No position can repeat, so there are no draws. The ring's size is prime, so a team always has a

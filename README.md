@@ -40,7 +40,7 @@ green frog with two laps. Each frog has its own, and they're lost with it.
 | `moves` | list your vaults, with their landings, laps and captures |
 | `hunt` | search for a forced win by either team, which takes a couple of seconds |
 | `proof` | show the last forced win that was found, during the game or after it |
-| `proof 1 5, 9 3` | show how that win answers these moves by the loser |
+| `proof 1 5, 9 3` | show how that win answers these moves by the loser, from the same board |
 | `undo` | take back your last vault, and the computer's answer |
 | `review` | after a game, see which moves won or lost it, and where there were better ones |
 | `review 3` | see the board before move 3, and a verdict on every vault that was open |
@@ -53,6 +53,10 @@ according to its level. If that doesn't finish, it says "unknown" and just looks
 Once it finds a win, it announces it, and plays the plan that `proof` shows. Your own `hunt` always
 gets the largest search. If that finds a win for the computer's team, the computer announces it and
 plays it too, at every level. The move that's named is a limit, and need not be the soonest.
+
+As long as the winner keeps to a plan, `proof` shows the rest of it, from the board as it stands. A
+poor defense can bring its move forward. Once the game is over, or the winner has played some other
+move, it starts where the win was found.
 
 With `--gentle`, at any level, the computer follows a capture with a vault to an empty meridian, so
 you get a move to recover in. It holds back even when a second capture would win. So it only

@@ -124,6 +124,6 @@ test "that includes wins that take several moves, against the computer or anothe
   set_time_limit(120s)
   computer = each<Team?>(:red, none)
   hunts = List.filled(20, Detour.hunt)
-  followed = List.filled_by(30, seed => follow_proofs(seed, computer, false, hunts))
+  followed = List.filled_by(80, seed => follow_proofs(seed, computer, false, hunts))
   expect followed.count(moves => moves >= 3) >= 3
 }

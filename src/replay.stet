@@ -23,7 +23,7 @@ pub fn show(announced: Announcement, defenses: [Move]) -> Text {
 
   claim before display.status(end) { end.winner() == announced.win.winner }
 
-  // They make one game, which starts where the win was found.
+  // They make one game, which starts from the win's own position.
   claim before display.numbered_move(shown_number, shown_from, _) {
     (display.numbered_move never called
         and shown_number == announced.moves_played + 1

@@ -5,6 +5,7 @@ import ./game {
   Announcement, Game, Level, announcement_stays_true, can_be_delivered, has_same_moves,
   is_dated_rightly,
 }
+import ./known_win { KnownWin }
 import ./notation
 import ./openings
 import ./replay
@@ -43,22 +44,22 @@ const hint = "Type a vault as two meridians, your frog's and then its partner's,
 const nothing_to_undo = "There's no move of yours to take back."
 
 // How things stood before one of the player's moves.
-type Snapshot { game: Game, last_win_found: Announcement? }
+type Snapshot { game: Game, known_win: KnownWin? }
 
 pub type Session {
   first_position: Position,
   game: Game,
   level: Level,
-  last_win_found: Announcement? = none,  // This may be either team's.
+  known_win: KnownWin? = none,  // This may be either team's.
   history: List<Snapshot> = [],
 }
   claim not @first_position.is_over()
-  claim has_right_proof(@game, @last_win_found)
-  claim every earlier in @history { has_right_proof(earlier.game, earlier.last_win_found) }
+  claim has_right_proof(@game, @known_win)
+  claim every earlier in @history { has_right_proof(earlier.game, earlier.known_win) }
 
   // The player is never shown a win for the computer that the game doesn't hold it to.
-  claim is_kept(@game, @last_win_found)
-  claim every earlier in @history { is_kept(earlier.game, earlier.last_win_found) }
+  claim is_kept(@game, @known_win)
+  claim every earlier in @history { is_kept(earlier.game, earlier.known_win) }
 
   // Undo never goes back to the computer's turn, or changes its team.
   claim every earlier in @history {
@@ -87,16 +88,22 @@ pub type Session {
   }
 
 // The win that `proof` shows comes from this game, and counts its moves as the game did. Once the
-// computer has announced a win, it's that one.
-spec fn has_right_proof(game: Game, shown: Announcement?) -> Bool {
-  (if shown is some(found) {
+// computer has announced a win, it's that one. What's left of it starts where the game stands.
+spec fn has_right_proof(game: Game, known: KnownWin?) -> Bool {
+  (if known?.found is some(found) {
     is_dated_rightly(found, game) and not found.win.position.is_over()
-  }) and (game.announcement is none or shown == game.announcement)
+  })
+    and (if known?.rest is some(rest) {
+      rest.win.position == game.position and rest.moves_played == game.moves_played
+    })
+    and (game.announcement is none or known?.found == game.announcement)
 }
 
 // Says that if a win is the computer's, it's the one that the computer is bound to deliver.
-spec fn is_kept(game: Game, shown: Announcement?) -> Bool {
-  if shown is some(found) and found.win.winner == game.computer { game.announcement == found }
+spec fn is_kept(game: Game, known: KnownWin?) -> Bool {
+  if known?.found is some(found) and found.win.winner == game.computer {
+    game.announcement == found
+  }
 }
 
 spec fn is_earlier_in(earlier: Game, game: Game) -> Bool {
@@ -194,7 +201,7 @@ fn Session.start_opening(edit self, word: Str) -> Text {
 
 // Says that a snapshot holds the session's game and the win that `proof` would show.
 spec fn is_snapshot_of(session: Session, snapshot: Snapshot) -> Bool {
-  snapshot.game == session.game and snapshot.last_win_found == session.last_win_found
+  snapshot.game == session.game and snapshot.known_win == session.known_win
 }
 
 // Says that a session is just as it was at one of its snapshots, and has none of the later ones.
@@ -218,7 +225,7 @@ fn Session.undo(edit self) -> Text {
 
   earlier = @history.pop() else return "{nothing_to_undo}\n"
   @game = earlier.game
-  @last_win_found = earlier.last_win_found
+  @known_win = earlier.known_win
   @view()
 }
 
@@ -299,9 +306,10 @@ fn Session.play(edit self, move: Move) -> Text {
   // No move gets the computer out of its promise.
   claim old @game.announcement is none or @game.announcement == old @game.announcement
 
-  snapshot = Snapshot { game: @game, last_win_found: @last_win_found }
+  snapshot = Snapshot { game: @game, known_win: @known_win }
   position = @game.position
   @game.play(move) catch reason { return "{display.refusal_text(reason, position, move)}\n" }
+  if edit @known_win is some(known) { known.follow(move) }
   @history.push(snapshot)
 
   var reply = "{display.numbered_move(@game.moves_played, position, move)}\n"
@@ -328,7 +336,7 @@ fn Session.computer_turn(edit self) -> Text {
     } else {
       result.starts_with("{team.title}'s hunt for a forced win: unknown ")
         or (result.starts_with("{team.title} has found a forced win for {team.opponent().title}.")
-          and @last_win_found is some(found)
+          and @known_win?.found is some(found)
           and can_force_win(team.opponent(), old @game.position, found.win.plan.length))
     }
   }
@@ -337,10 +345,14 @@ fn Session.computer_turn(edit self) -> Text {
   moves_played = @game.moves_played
   name = position.to_move.title
   turn = @game.play_computer(@level)
+  if turn.hunt?.verdict is some(:forced(win)) {
+    @known_win = KnownWin(Announcement { win, moves_played })
+  }
+
+  if edit @known_win is some(known) { known.follow(turn.move) }
+
   played = "{display.numbered_move(@game.moves_played, position, turn.move)}\n"
   report = turn.hunt else return played
-  if report.verdict is :forced(win) { @last_win_found = Announcement { win, moves_played } }
-
   remark = if @game.announcement is some(announced) {
     announcement_text(announced)
   } else if report.verdict is :forced(win) {
@@ -357,7 +369,7 @@ fn Session.hunt(edit self) -> Text {
   // It says unknown, or names a team and a move by which that team really can force a win.
   claim @game.position.is_over()
     or result.starts_with("The hunt for a forced win: unknown ")
-    or (@last_win_found is some(found)
+    or (@known_win?.found is some(found)
       and result.starts_with("{found.win.winner.title} can force a win by move {found.deadline()}.")
       and can_be_delivered(found, @game))
 
@@ -388,7 +400,7 @@ fn Session.hunt(edit self) -> Text {
     else return "The hunt for a forced win: {display.unknown_text(report.positions)}\n"
 
   found = Announcement { win, moves_played: @game.moves_played }
-  @last_win_found = found
+  @known_win = KnownWin(found)
   announced = @game.announcement else return found_text(found)
   found_text(found) + "{announcement_text(announced)}\n"
 }
@@ -403,11 +415,20 @@ fn found_text(found: Announcement) -> Text {
 }
 
 fn Session.show_proof(self, arguments: Str) -> Text {
-  claim before replay.show(shown, _) { @last_win_found == shown }
+  // While an unfinished game has kept to the plan, it starts from the board as it stands.
+  claim before replay.show(shown, _) {
+    if @known_win?.rest is some(rest) and not @game.position.is_over() {
+      shown == rest
+        and shown.win.position == @game.position
+        and shown.moves_played == @game.moves_played
+    } else {
+      @known_win?.found == shown
+    }
+  }
 
-  found = @last_win_found else return "No forced win has been found in this game.\n"
+  known = @known_win else return "No forced win has been found in this game.\n"
   defenses = notation.parse_moves(arguments)
     else return "Put commas between the loser's moves, as in \"proof 1 5, 9 3\".\n"
 
-  replay.show(found, defenses)
+  replay.show(known.to_show(), defenses)
 }

@@ -1,0 +1,29 @@
+// Follows a forced win through the game, so that `proof` can start from the board as it stands.
+import ./game { Announcement }
+import ./rules { Move }
+
+pub type KnownWin {
+  pub readonly found: Announcement,
+  pub readonly rest: Announcement?,  // This is none once the winner has left the plan.
+}
+  claim if @rest is some(rest) { is_no_slower(rest, @found) }
+
+// Says that a win is for the same team as an earlier one, and by the same move or a sooner one.
+pub spec fn is_no_slower(later: Announcement, earlier: Announcement) -> Bool {
+  later.win.winner == earlier.win.winner and later.deadline() <= earlier.deadline()
+}
+
+pub fn KnownWin.new(found: Announcement) -> KnownWin { KnownWin { found, rest: found } }
+
+// Call this for every move of the game, by either team.
+pub fn KnownWin.follow(edit self, move: Move) {
+  proved require if @rest is some(rest) { rest.win.position.allows(move) }
+
+  rest = @rest else return
+  @rest = rest.win.after(move).map(win => Announcement { win, moves_played: rest.moves_played + 1 })
+}
+
+// Returns what's left of the win, or else the whole of it if the game has ended or left the plan.
+pub fn KnownWin.to_show(self) -> Announcement {
+  if @rest is some(rest) and not rest.win.position.is_over() { rest } else { @found }
+}
