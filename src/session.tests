@@ -317,6 +317,47 @@ test "once the winner leaves the plan, proof starts where the win was found" {
   expect session.say("proof") == rest
 }
 
+test "the computer's smaller search doesn't swap the player's quick win for a slow one" {
+  set_time_limit(120s)
+  var session = Session(openings.position(6), :red, :frog)
+  session.say_all("10 0, 9 0")
+  expect session.say("hunt") == ["Green can force a win by move 11. Type \"proof\" to see how."]
+  whole = session.say("proof")
+  expect whole[..2] == ["Before move 5:", "Green wins by move 11. The proof has 200 lines of play."]
+
+  expect session.say("0 18")[1] == "Red has found a forced win for Green. Can you?"
+  expect session.say("proof") == [
+    "Before move 7:",
+    "Green wins by move 11. The proof has 27 lines of play.",
+    "  7. Green: 1 over 15 to 10, +1 lap, capture",
+    "  8. Red: 6 over 10 to 14  (longest of 8 defenses)",
+    "  9. Green: 17 over 10 to 3, +2 laps",
+    "  10. Red: 14 over 3 to 11, +1 lap  (longest of 8 defenses)",
+    "  11. Green: 10 over 3 to 15, +1 lap, capture",
+    "  Green wins, since Red is down to one frog!",
+  ]
+  _ = session.say("undo")
+  expect session.say("proof") == whole
+}
+
+test "nor does another hunt, which names the move of the plan that stays" {
+  set_time_limit(120s)
+  var session = Session(notation.parse_position("5+1 7 15+1 16 / 0 8+1 9 10"), none, :frog)
+  session.say_all("hunt, 5 0")
+  before = copy session
+
+  // The search itself finds a win by move 15 here.
+  expect session.say("hunt") == ["Green can force a win by move 7. Type \"proof\" to see how."]
+  expect session == before
+}
+
+test "a new win that's just as quick replaces the old one" {
+  var session = Session(notation.parse_position(lost_for_green), none, :frog)
+  session.say_all("hunt, 10 12, hunt, 7 11")
+  expect session.say("proof")[..2]
+    == ["Before move 2:", "Red wins by move 4. The proof has 8 lines of play."]
+}
+
 test "undo takes back a blunder, along with the announcement that it led to" {
   var session = against_red("1 2 / 17 18+4")
   expect session.say("undo") == ["There's no move of yours to take back."]
