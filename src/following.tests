@@ -44,7 +44,7 @@ fn Follower.hear(edit self, reply: Str) {
   }
 }
 
-// Returns the proof's first move, which has to be the game's next one.
+// Returns the proof's first move, which has to be the game's next one. Its win is never put off.
 fn Follower.read_proof(edit self) -> Move {
   heading = "Before move {@moves_heard + 1}:\n\n{display.board(@position)}\n"
   shown = @ask("proof")
@@ -52,7 +52,12 @@ fn Follower.read_proof(edit self) -> Move {
   [summary, first, ..] = shown[heading.size..].lines() else panic("the proof is too short")
   [team, "wins", "by", "move", number, ..] = summary.words().list() else panic("no move is named")
   winner: Team = if team == "Green" { :green } else { :red }
-  @named = NamedWin { winner, by_move: number_in(number) }
+  by_move = number_in(number)
+  if @named is some(earlier) {
+    expect winner == earlier.winner and by_move <= earlier.by_move
+  }
+
+  @named = NamedWin { winner, by_move }
   move_in(first) else panic("no move is shown")
 }
 

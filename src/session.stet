@@ -5,7 +5,7 @@ import ./game {
   Announcement, Game, Level, announcement_stays_true, can_be_delivered, has_same_moves,
   is_dated_rightly,
 }
-import ./known_win { KnownWin }
+import ./known_win { KnownWin, is_no_slower }
 import ./notation
 import ./openings
 import ./replay
@@ -286,6 +286,13 @@ spec fn is_answered(position: Position, game: Game) -> Bool {
   }
 }
 
+// Says that the game is still on a plan for the same team, which wins no later than the last did.
+spec fn is_on_course(earlier: Session, later: Session) -> Bool {
+  if earlier.known_win?.rest is some(was) {
+    later.known_win?.rest is some(rest) and is_no_slower(rest, was)
+  }
+}
+
 fn Session.play(edit self, move: Move) -> Text {
   proved require awaits_player(self)
 
@@ -301,6 +308,13 @@ fn Session.play(edit self, move: Move) -> Text {
   // The vault that was asked for is played. Nothing else moves, apart from the computer's answer.
   claim if (old @game).position.allows(move) {
     is_answered((old @game).position.after(move), @game)
+  }
+
+  // A winner who plays the move that `proof` shows stays on course, whatever the loser plays.
+  claim if (old @known_win)?.rest is some(rest)
+      and (old @game).position.allows(move)
+      and (rest.win.position.to_move != rest.win.winner or move == rest.win.next_move()) {
+    is_on_course(old self, self)
   }
 
   // No move gets the computer out of its promise.
@@ -326,6 +340,8 @@ fn Session.play(edit self, move: Move) -> Text {
 
 fn Session.computer_turn(edit self) -> Text {
   proved require @game.is_computers_turn()
+
+  claim is_on_course(old self, self)
 
   // It tells the player of an announcement as it makes it, with the move that the game holds it to.
   // Otherwise it admits to a win that its opponent really has, or says unknown.
@@ -385,6 +401,9 @@ fn Session.hunt(edit self) -> Text {
       result == found_text(announced)
     }
   }
+
+  // It never puts off the win that `proof` was showing.
+  claim is_on_course(old self, self)
 
   // It moves no frog, and leaves alone what `undo` goes back to. All that it can change in the game
   // is to make the first announcement.
