@@ -46,6 +46,9 @@
 - A search finishes the position that it's expanding, so it may go a few over its budget.
 - `hunt` always gets the bullfrog's budget. After an announcement, it doesn't search, and only
   names that team and that move again.
+- A new win is compared with the rest of the old one on the board that was searched, so before the
+  computer's move. It replaces the old one if they tie. A `hunt` that finds nothing says "unknown",
+  and `proof` keeps the old one.
 - The "longest" defense in a proof is the one that holds out longest against that plan.
 - `undo` also takes back any announcement or proof that came after the move, even from a `hunt`, and
   keeps one that came before it. `new` forgets them.

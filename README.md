@@ -56,7 +56,8 @@ plays it too, at every level. The move that's named is a limit, and need not be 
 
 As long as the winner keeps to a plan, `proof` shows the rest of it, from the board as it stands. A
 poor defense can bring its move forward. Once the game is over, or the winner has played some other
-move, it starts where the win was found.
+move, it starts where the win was found. A newly found win replaces the old one, unless the game has
+kept to that and its rest wins sooner. Then `hunt` names the old one's move.
 
 With `--gentle`, at any level, the computer follows a capture with a vault to an empty meridian, so
 you get a move to recover in. It holds back even when a second capture would win. So it only

@@ -27,7 +27,7 @@ pub type Game {
   pub readonly is_gentle: Bool,  // A gentle computer never captures twice running.
   pub readonly moves_played: Size = 0,
   pub readonly announcement: Announcement? = none,
-  rest_of_win: ForcedWin? = none,
+  pub readonly rest_of_win: ForcedWin? = none,
   pub readonly record: List<PlayedMove> = [],
 }
   claim @record.size == @moves_played
@@ -194,7 +194,7 @@ pub fn Game.hunt(edit self, level: Level) -> Report {
   claim has_same_moves(old self, self)
   claim if result.verdict is :forced(win) { win.position == @position }
   claim if result.verdict is :forced(win) and win.winner == @computer {
-    @announcement == Announcement { win, moves_played: @moves_played }
+    @announcement == Announcement { win, moves_played: @moves_played } and @rest_of_win == win
   } else {
     self == old self
   }
@@ -252,6 +252,13 @@ pub fn Game.play_computer(edit self, level: Level) -> ComputerTurn {
     }
   }
 
+  // Once it has announced a win, it plays that plan's move.
+  claim if old @rest_of_win is some(rest) {
+    result.move == rest.next_move() and @rest_of_win == rest.after(result.move)
+  } else if @announcement is some(announced) {
+    result.move == announced.win.next_move() and @rest_of_win == announced.win.after(result.move)
+  }
+
   // The lookahead is denied its captures only when a gentle computer has just made one.
   claim before lookahead.best_move(_, _, may_capture) {
     may_capture == not (old @is_gentle and has_captured(old self))
@@ -288,6 +295,7 @@ fn Game.advance(edit self, move: Move) {
   }
 
   claim is_one_move_on(old self, move, self)
+  claim if old @rest_of_win is some(rest) { @rest_of_win == rest.after(move) }
 
   proof announcement_stays_true(self)
   if @rest_of_win is some(rest) { @rest_of_win = rest.after(move) }

@@ -1,4 +1,5 @@
 // Follows a forced win through the game, so that `proof` can start from the board as it stands.
+import ./forced_win { can_force_win, only_one_can_force_win, winning_plan_forces_win }
 import ./game { Announcement }
 import ./rules { Move }
 
@@ -14,6 +15,37 @@ pub spec fn is_no_slower(later: Announcement, earlier: Announcement) -> Bool {
 }
 
 pub fn KnownWin.new(found: Announcement) -> KnownWin { KnownWin { found, rest: found } }
+
+// Chooses between the known win and one that has just been found. The known one only stays if the
+// game has kept to it, and its rest wins sooner.
+pub fn quicker_win(known: KnownWin?, found: Announcement) -> KnownWin {
+  proved require if known?.rest is some(rest) {
+    rest.win.position == found.win.position and rest.moves_played == found.moves_played
+  }
+
+  claim result.rest is some(kept)
+    and is_no_slower(kept, found)
+    and if known?.rest is some(rest) { is_no_slower(kept, rest) }
+  claim can_force_win(
+    found.win.winner,
+    found.win.position,
+    result.found.deadline() - found.moves_played,
+  )
+
+  if known is some(earlier) and earlier.rest is some(rest) {
+    proof only_one_can_force_win(found.win.position, rest.win.plan.length, found.win.plan.length)
+    proof only_one_can_force_win(found.win.position, found.win.plan.length, rest.win.plan.length)
+    proof winning_plan_forces_win(
+      rest.win.plan,
+      rest.win.winner,
+      rest.win.position,
+      earlier.found.deadline() - rest.moves_played,
+    )
+    if rest.deadline() < found.deadline() { return earlier }
+  }
+
+  KnownWin(found)
+}
 
 // Call this for every move of the game, by either team.
 pub fn KnownWin.follow(edit self, move: Move) {

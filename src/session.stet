@@ -5,7 +5,7 @@ import ./game {
   Announcement, Game, Level, announcement_stays_true, can_be_delivered, has_same_moves,
   is_dated_rightly,
 }
-import ./known_win { KnownWin, is_no_slower }
+import ./known_win { KnownWin, is_no_slower, quicker_win }
 import ./notation
 import ./openings
 import ./replay
@@ -96,7 +96,8 @@ spec fn has_right_proof(game: Game, known: KnownWin?) -> Bool {
     and (if known?.rest is some(rest) {
       rest.win.position == game.position and rest.moves_played == game.moves_played
     })
-    and (game.announcement is none or known?.found == game.announcement)
+    and (game.announcement is none
+      or (known?.found == game.announcement and known?.rest?.win == game.rest_of_win))
 }
 
 // Says that if a win is the computer's, it's the one that the computer is bound to deliver.
@@ -353,7 +354,11 @@ fn Session.computer_turn(edit self) -> Text {
       result.starts_with("{team.title}'s hunt for a forced win: unknown ")
         or (result.starts_with("{team.title} has found a forced win for {team.opponent().title}.")
           and @known_win?.found is some(found)
-          and can_force_win(team.opponent(), old @game.position, found.win.plan.length))
+          and can_force_win(
+            team.opponent(),
+            old @game.position,
+            found.deadline() - old @game.moves_played,
+          ))
     }
   }
 
@@ -362,7 +367,7 @@ fn Session.computer_turn(edit self) -> Text {
   name = position.to_move.title
   turn = @game.play_computer(@level)
   if turn.hunt?.verdict is some(:forced(win)) {
-    @known_win = KnownWin(Announcement { win, moves_played })
+    @known_win = quicker_win(@known_win, Announcement { win, moves_played })
   }
 
   if edit @known_win is some(known) { known.follow(turn.move) }
@@ -385,7 +390,7 @@ fn Session.hunt(edit self) -> Text {
   // It says unknown, or names a team and a move by which that team really can force a win.
   claim @game.position.is_over()
     or result.starts_with("The hunt for a forced win: unknown ")
-    or (@known_win?.found is some(found)
+    or ((@game.announcement else @known_win?.rest) is some(found)
       and result.starts_with("{found.win.winner.title} can force a win by move {found.deadline()}.")
       and can_be_delivered(found, @game))
 
@@ -418,8 +423,9 @@ fn Session.hunt(edit self) -> Text {
   :forced(win) = report.verdict
     else return "The hunt for a forced win: {display.unknown_text(report.positions)}\n"
 
-  found = Announcement { win, moves_played: @game.moves_played }
-  @known_win = KnownWin(found)
+  known = quicker_win(@known_win, Announcement { win, moves_played: @game.moves_played })
+  found = known.to_show()
+  @known_win = known
   announced = @game.announcement else return found_text(found)
   found_text(found) + "{announcement_text(announced)}\n"
 }
