@@ -10,8 +10,14 @@ fn reply_to(edit session: Session, line: Str) -> Text {
 }
 
 // Returns the session after these lines, which have commas between them.
-fn after_typing(start: Position, computer: Team?, level: Level, lines: Str) -> Session {
-  var session = Session(start, computer, level)
+fn after_typing(
+  start: Position,
+  computer: Team?,
+  level: Level,
+  lines: Str,
+  is_gentle: Bool = false,
+) -> Session {
+  var session = Session(start, computer, level, is_gentle)
   _ = session.greet()
   for line in lines.split(',') { _ = reply_to(edit session, line) }
   session
@@ -249,4 +255,46 @@ test "a game that the computer won at once has a review, and nothing to retry" {
     """
 
   expect reply_to(edit session, "retry 1") == "There's no move of yours to take back.\n"
+}
+
+test "a move wins if the only answer is a capture that a gentle computer isn't allowed" {
+  var session =
+    after_typing(openings.position(2), :red, :frog, "8 0, 18 11, 11 9, 7 5", is_gentle: true)
+  expect summary(edit session).contains("\n5. Green: 11 over 9 to 7, +2 laps  (wins by move 7)\n")
+}
+
+test "the captures that a gentle computer wasn't allowed are neither counted nor listed" {
+  var session =
+    after_typing(openings.position(4), :red, :tadpole, "0 14, 9 8, 7 4", is_gentle: true)
+  expect summary(edit session) == """
+    1. Green: 0 over 14 to 9, +1 lap  (unknown)
+    2. Red: 10 over 9 to 8, +2 laps, capture  (loses by move 5)
+       Vaults not known to lose: 15 of 24.
+    3. Green: 9 over 8 to 7, +2 laps  (wins by move 5)
+    4. Red: 8 over 4 to 0, +2 laps  (loses by move 5)
+    5. Green: 7 over 4 to 1, +2 laps  (wins by move 5)
+    Green wins, with a frog that went around the world 5 times!
+    """
+
+  expect vaults(edit session, 4) == """
+      2 over 4 to 6  (loses by move 5)
+      2 over 7 to 12  (loses by move 5)
+      2 over 15 to 9, +1 lap  (loses by move 5)
+      2 over 17 to 13, +1 lap  (loses by move 5)
+      8 over 4 to 0, +2 laps  (loses by move 5)  <- played
+      8 over 7 to 6, +2 laps  (loses by move 5)
+      8 over 14 to 1, +1 lap  (loses by move 5)
+      8 over 15 to 3, +1 lap  (loses by move 5)
+      14 over 2 to 9, +1 lap  (loses by move 5)
+      14 over 4 to 13, +1 lap  (loses by move 5)
+      14 over 7 to 0, +2 laps  (loses by move 5)
+      14 over 15 to 16  (loses by move 5)
+      14 over 17 to 1, +1 lap  (loses by move 5)
+      17 over 2 to 6, +1 lap  (loses by move 5)
+      17 over 4 to 10, +1 lap  (loses by move 5)
+      17 over 7 to 16, +1 lap  (loses by move 5)
+      17 over 8 to 18, +1 lap  (loses by move 5)
+      17 over 14 to 11, +2 laps  (loses by move 5)
+      17 over 15 to 13, +2 laps  (loses by move 5)
+    """
 }
