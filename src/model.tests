@@ -13,8 +13,21 @@ fn pieces(position: Position, team: Team) -> List<Piece> {
   found
 }
 
+// A gentle team is held back from capturing on the move after it has captured.
+pub type Manner = free | gentle | held_back
+
+pub fn Manner.after(self, captures: Bool) -> Manner {
+  if self == :free { :free } else if captures { :held_back } else { :gentle }
+}
+
 // Returns 1 if the movers can force a win within `moves`, -1 if the others can, and otherwise 0.
-fn minimax(movers: [Piece], others: [Piece], moves: Int) -> Int {
+fn minimax(
+  movers: [Piece],
+  others: [Piece],
+  moves: Int,
+  own_manner: Manner,
+  other_manner: Manner,
+) -> Int {
   if movers.size < 2 or others.any(piece => piece.laps >= 5) { return -1 }
   if moves == 0 { return 0 }
 
@@ -26,7 +39,10 @@ fn minimax(movers: [Piece], others: [Piece], moves: Int) -> Int {
       landed = Piece { at: end % 19, laps: jumper.laps + end / 19 }
       if teammates.any(piece => piece.at == landed.at) { continue }
       survivors = others.filter(piece => piece.at != landed.at)
-      best = max(best, -minimax(survivors, teammates + [landed], moves - 1))
+      captures = survivors.size < others.size
+      if captures and own_manner == :held_back { continue }
+      manner = own_manner.after(captures)
+      best = max(best, -minimax(survivors, teammates + [landed], moves - 1, other_manner, manner))
       if best == 1 { return 1 }
     }
   }
@@ -34,11 +50,19 @@ fn minimax(movers: [Piece], others: [Piece], moves: Int) -> Int {
   best
 }
 
-// Returns the team that can force a win within this many moves, by trying them all.
-pub fn winner_within(position: Position, moves: Int) -> Team? {
+// Returns the team that can force a win within this many moves, by trying them all. Only
+// `computer` has to keep to `manner`.
+pub fn winner_within(
+  position: Position,
+  moves: Int,
+  computer: Team? = none,
+  manner: Manner = :free,
+) -> Team? {
   mover = position.to_move
   other: Team = if mover == :red { :green } else { :red }
-  match minimax(pieces(position, mover), pieces(position, other), moves) {
+  own_manner: Manner = if mover == computer { manner } else { :free }
+  other_manner: Manner = if other == computer { manner } else { :free }
+  match minimax(pieces(position, mover), pieces(position, other), moves, own_manner, other_manner) {
     1 => mover
     -1 => other
     else => none

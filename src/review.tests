@@ -1,7 +1,11 @@
 // These tests type at a session, and read its reviews.
-import ./game { Level }
+import random
+import ./display
+import ./game { Game, Level }
+import ./model { Manner }
 import ./notation { parse_position }
 import ./openings
+import ./review
 import ./rules { Position, Team }
 import ./session { Session }
 
@@ -297,4 +301,71 @@ test "the captures that a gentle computer wasn't allowed are neither counted nor
       17 over 14 to 11, +2 laps  (loses by move 5)
       17 over 15 to 13, +2 laps  (loses by move 5)
     """
+}
+
+// Returns the verdict that plain minimax gives on the position after move `number`.
+fn model_verdict(next: Position, number: Int, computer: Team, manner: Manner) -> Text? {
+  for moves in 0..=5 {
+    winner = model.winner_within(next, moves, computer, manner) else continue
+    return "{if winner == next.to_move { "loses" } else { "wins" }} by move {number + moves}"
+  }
+
+  none
+}
+
+test "a gentle game's review lists the vaults that were open, and judges them as minimax does" {
+  set_time_limit(120s)
+  computer = each(Team.all)
+  var left_out = 0, changed = 0
+  for seed in 0..8 {
+    var game = Game(model.random_position(seed, quiet_moves: 3), computer, is_gentle: true)
+    var rng = random.new(seed)
+    while rng.choice(game.position.moves()) is some(move) {
+      if game.is_computers_turn() { _ = game.play_computer(:tadpole) } else { game.play(move) }
+    }
+
+    var manner = Manner.gentle
+    for index, played in game.record {
+      (number, position) = (index + 1, played.position)
+      is_computers = position.to_move == computer
+      listed = review.one_move(game, number)
+        .lines()
+        .filter(line => line.contains(" over "))
+        .map(line => "{line}")
+      var open = 0
+      for vault in position.moves() {
+        captures = position.ring[vault.landing()] is not none
+        if is_computers and captures and manner == :held_back {
+          left_out += 1
+          continue
+        }
+
+        next = position.after(vault)
+        verdict = model_verdict(
+          next,
+          number,
+          computer,
+          if is_computers { manner.after(captures) } else { manner },
+        )
+        if changed < 5 and verdict != model_verdict(next, number, computer, :free) { changed += 1 }
+
+        line = listed[open].trim_suffix("  <- played")
+        start = "  {display.move_text(position, vault)}  ("
+        open += 1
+        if verdict is none and game.announcement is some(announced) {
+          side = if is_computers { "wins" } else { "loses" }
+          if line == "{start}{side} by move {announced.deadline()})" { continue }
+        }
+
+        expect line == "{start}{verdict else "unknown"})"
+      }
+
+      expect listed.size == open
+      if is_computers {
+        manner = manner.after(position.ring[played.move.landing()] is not none)
+      }
+    }
+  }
+
+  expect left_out > 0 and changed >= 5
 }
