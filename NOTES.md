@@ -20,7 +20,8 @@
 7. A hunt moves no frog, and never changes what `undo` goes back to.
 8. The number of laps in a result is the number that the winning frog has, which may be six.
 9. A review's verdict that names a win or a loss is true against any defense, and no win or loss
-   within its six moves is ever called unknown.
+   within its six moves is ever called unknown. That's for the opponent that was really played: a
+   gentle computer never captures twice running, counting its last move before the vault.
 10. A review changes nothing: not the game, nor `undo`, `proof` or the computer's later moves.
 11. A retry leaves everything just as that many undos would.
 12. A gentle computer doesn't capture on two of its moves in a row, even to win. Only its own moves
@@ -57,8 +58,7 @@
 - Where that finds nothing, the computer's announcement counts, with its team and its move. It covers
   the last move before it, every move played since, and every other vault that the player had since.
   No other hunt counts, nor an announcement that was taken back.
-- A verdict is no announcement, and doesn't bind the computer after a retry. It may count on captures
-  that a gentle computer wouldn't make.
+- A verdict is no announcement, and doesn't bind the computer after a retry.
 - In `review`, a move that isn't known to win gets a count of the vaults that are, if there were any.
   Otherwise a losing move gets a count of the unknown vaults, if there were any. Moves that were taken
   back aren't listed.

@@ -65,7 +65,9 @@ announces a win if its plan never captures twice running. Of any other win for i
 `hunt` say "unknown".
 
 A review says `wins by move 12`, `loses by move 12` or `unknown` of each vault. It looks six moves
-ahead, and knows of a longer win only if the computer announced it.
+ahead, and knows of a longer win only if the computer announced it. With `--gentle`, it supposes that
+the computer never captures twice running, and neither lists nor counts the captures that it wasn't
+allowed.
 
 To watch it announce a win and show it:
 
@@ -126,9 +128,8 @@ Proved, of a session:
 - No command changes the computer's level, its team or whether it's gentle.
 
 Where the proofs stop:
-- Except in the computer's own announcements, a forced win supposes that both teams may capture on
-  every move, even with `--gentle`. So `hunt` and `review` can miss a win of yours that depends on the
-  computer's holding back, and a review can even say that such a vault loses.
+- A win that `hunt` or the computer finds for you beats every capture, even with `--gentle`. So they
+  can miss a win of yours that depends on the computer's holding back, though `review` sees it.
 - The proofs don't say how long a reply takes, or that there's enough memory and stack for it.
 - Two crashes are left out: a miswritten opening (all eight are tested), and a proof with more lines
   of play than 64 bits can count. Both are checked at run time.

@@ -1,40 +1,61 @@
 // Forced wins. A search may propose any plan, but it only becomes a ForcedWin once it has been
 // replayed against every defense.
+import ./restraint { Restraint, unrestrained }
 import ./rules { Move, Position, Team }
 
 // What it means to have a forced win. `moves` counts the moves of both teams.
-pub spec fn can_force_win(team: Team, position: Position, moves: Int) -> Bool {
+pub spec fn can_force_win(
+  team: Team,
+  position: Position,
+  moves: Int,
+  restraint: Restraint,
+) -> Bool {
   decreases max(moves, 0)
 
   if position.is_over() { return position.winner() == team }
   if moves <= 0 { return false }
   if position.to_move == team {
     any move: Move {
-      position.allows(move) and can_force_win(team, position.after(move), moves - 1)
+      restraint.allows(position, move)
+        and can_force_win(team, position.after(move), moves - 1, restraint.after(position, move))
     }
   } else {
     every move: Move {
-      if position.allows(move) { can_force_win(team, position.after(move), moves - 1) }
+      if restraint.allows(position, move) {
+        can_force_win(team, position.after(move), moves - 1, restraint.after(position, move))
+      }
     }
   }
 }
 
 // Two teams can't both have a forced win, however long each is given.
-pub proof fn only_one_can_force_win(position: Position, own_moves: Int, other_moves: Int) {
+pub proof fn only_one_can_force_win(
+  position: Position,
+  own_moves: Int,
+  other_moves: Int,
+  restraint: Restraint,
+) {
   decreases max(own_moves + other_moves, 0)
 
-  claim not (can_force_win(position.to_move, position, own_moves)
-    and can_force_win(position.to_move.opponent(), position, other_moves))
+  spec team = position.to_move
+  claim not (can_force_win(team, position, own_moves, restraint)
+    and can_force_win(team.opponent(), position, other_moves, restraint))
 
   if own_moves > 0 and other_moves > 0 {
     prove every move: Move {
       if position.allows(move) {
-        not (can_force_win(position.to_move, position.after(move), own_moves - 1)
-          and can_force_win(position.to_move.opponent(), position.after(move), other_moves - 1))
+        (next, later) = (position.after(move), restraint.after(position, move))
+        not (can_force_win(team, next, own_moves - 1, later)
+          and can_force_win(team.opponent(), next, other_moves - 1, later))
       }
     } by {
       if position.allows(move) {
-        only_one_can_force_win(position.after(move), other_moves - 1, own_moves - 1)
+        only_one_can_force_win(
+          position.after(move),
+          other_moves - 1,
+          own_moves - 1,
+          restraint.after(position, move),
+        )
       }
     }
   }
@@ -131,7 +152,7 @@ pub type ForcedWin {
   pub readonly plan: Plan,
 }
   claim is_winning(@plan, @winner, @position)
-  claim can_force_win(@winner, @position, @plan.length)
+  claim can_force_win(@winner, @position, @plan.length, unrestrained)
 
 // Returns none unless the plan beats every defense.
 pub fn ForcedWin.of(winner: Team, position: Position, take plan: Plan) -> ForcedWin? {
@@ -139,7 +160,7 @@ pub fn ForcedWin.of(winner: Team, position: Position, take plan: Plan) -> Forced
   claim if result is some(win) { win.winner == winner and win.position == position }
 
   if not plan.wins(winner, position) { return none }
-  proof winning_plan_forces_win(plan, winner, position, plan.length)
+  proof winning_plan_forces_win(plan, winner, position, plan.length, unrestrained)
   ForcedWin { winner, position, plan }
 }
 
@@ -171,21 +192,40 @@ pub fn ForcedWin.after(self, move: Move) -> ForcedWin? {
 
   branch = try @plan.branches.first_where(branch => branch.move == move)
   position = @position.after(move)
-  proof winning_plan_forces_win(branch.rest, @winner, position, branch.rest.length)
+  proof winning_plan_forces_win(branch.rest, @winner, position, branch.rest.length, unrestrained)
   ForcedWin { winner: @winner, position, plan: branch.rest }
 }
 
-pub proof fn winning_plan_forces_win(plan: Plan, team: Team, position: Position, moves: Int) {
+// A plan still wins if its own team is restrained, provided that it's gentle.
+pub proof fn winning_plan_forces_win(
+  plan: Plan,
+  team: Team,
+  position: Position,
+  moves: Int,
+  restraint: Restraint,
+) {
   require is_winning(plan, team, position), moves >= plan.length
+  require restraint.team != team or stays_gentle(plan, team, position, restraint.has_captured)
   decreases plan.length
 
-  claim can_force_win(team, position, moves)
+  claim can_force_win(team, position, moves, restraint)
 
   if not position.is_over() {
     prove every branch in plan.branches {
-      can_force_win(team, position.after(branch.move), moves - 1)
+      can_force_win(
+        team,
+        position.after(branch.move),
+        moves - 1,
+        restraint.after(position, branch.move),
+      )
     } by {
-      winning_plan_forces_win(branch.rest, team, position.after(branch.move), moves - 1)
+      winning_plan_forces_win(
+        branch.rest,
+        team,
+        position.after(branch.move),
+        moves - 1,
+        restraint.after(position, branch.move),
+      )
     }
   }
 }

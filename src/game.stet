@@ -2,6 +2,7 @@
 import ./forced_win { ForcedWin, can_force_win, stays_gentle, winning_plan_forces_win }
 import ./lookahead
 import ./proof_search { Report }
+import ./restraint { Restraint, unrestrained }
 import ./rules { Move, Position, Team, has_both_teams }
 
 // `budget` is how many positions it hunts through for a forced win, and `depth` is how many moves
@@ -59,10 +60,16 @@ pub type Game {
       and @moves_played + rest.plan.length <= announced.deadline()
   }
 
-  // The announcement was true before every move that has been played since.
+  // The announcement was true before every move that has been played since, even for a computer
+  // that had to stay gentle.
   claim if @announcement is some(announced) {
     announced.moves_played <= @moves_played and every at in announced.moves_played..@record.size {
-      can_force_win(announced.win.winner, @record[at].position, announced.deadline() - at)
+      can_force_win(
+        announced.win.winner,
+        @record[at].position,
+        announced.deadline() - at,
+        restraint_after(self, at),
+      )
     }
   }
 
@@ -74,7 +81,7 @@ pub type Game {
   }
 
   claim if @is_gentle and @rest_of_win is some(rest) {
-    stays_gentle(rest.plan, rest.winner, @position, has_captured(self))
+    stays_gentle(rest.plan, rest.winner, @position, has_captured(self, @moves_played))
   }
 
   claim every method { @is_gentle == old @is_gentle }
@@ -97,9 +104,14 @@ spec fn is_computers_capture(game: Game, at: Int) -> Bool {
 }
 
 // The teams take turns, so the computer's last move is one of the last two.
-spec fn has_captured(game: Game) -> Bool {
-  is_computers_capture(game, game.record.size - 1)
-    or is_computers_capture(game, game.record.size - 2)
+spec fn has_captured(game: Game, moves: Int) -> Bool {
+  is_computers_capture(game, moves - 1) or is_computers_capture(game, moves - 2)
+}
+
+// Returns what held the computer back after this many moves.
+pub spec fn restraint_after(game: Game, moves: Int) -> Restraint {
+  if not game.is_gentle { return unrestrained }
+  Restraint { team: game.computer, has_captured: has_captured(game, moves) }
 }
 
 // Against a gentle computer, the player never loses two frogs within four moves of the game.
@@ -136,19 +148,25 @@ pub spec fn is_dated_rightly(found: Announcement, game: Game) -> Bool {
 
 // Says that a win can be forced from where the game stands now, by the move that it names.
 pub spec fn can_be_delivered(found: Announcement, game: Game) -> Bool {
-  can_force_win(found.win.winner, game.position, found.deadline() - game.moves_played)
+  can_force_win(found.win.winner, game.position, found.deadline() - game.moves_played, unrestrained)
 }
 
 pub proof fn announcement_stays_true(game: Game) {
-  claim if game.announcement is some(announced) { can_be_delivered(announced, game) }
+  spec restraint = restraint_after(game, game.moves_played)
+  claim if game.announcement is some(announced) {
+    can_be_delivered(announced, game)
+      and can_force_win(
+        announced.win.winner,
+        game.position,
+        announced.deadline() - game.moves_played,
+        restraint,
+      )
+  }
 
   if game.announcement is some(announced) and game.rest_of_win is some(rest) {
-    winning_plan_forces_win(
-      rest.plan,
-      rest.winner,
-      game.position,
-      announced.deadline() - game.moves_played,
-    )
+    moves = announced.deadline() - game.moves_played
+    winning_plan_forces_win(rest.plan, rest.winner, game.position, moves, unrestrained)
+    winning_plan_forces_win(rest.plan, rest.winner, game.position, moves, restraint)
   }
 }
 
@@ -166,12 +184,18 @@ pub fn Game.is_computers_turn(self) -> Bool {
   not @position.is_over() and @computer == @position.to_move
 }
 
-// Says whether the computer's own last move was a capture.
-fn Game.has_just_captured(self) -> Bool {
-  claim result == has_captured(self)
+// Returns what held the computer back after this many moves, by its own last move until then.
+pub fn Game.restraint(self, moves: Size) -> Restraint {
+  require moves <= @moves_played
 
-  last = @record.last_where(played => played.position.to_move == @computer) else return false
-  last.position.is_capture(last.move)
+  claim result == restraint_after(self, moves)
+
+  if not @is_gentle { return unrestrained }
+  last = @record[..moves].last_where(played => played.position.to_move == @computer)
+  Restraint {
+    team: @computer,
+    has_captured: last is some(played) and played.position.is_capture(played.move),
+  }
 }
 
 // Plays a person's move, or fails with a Refusal.
@@ -204,7 +228,7 @@ pub fn Game.hunt(edit self, level: Level) -> Report {
     and if @is_gentle
         and found.verdict is :forced(win)
         and win.winner == @computer
-        and not stays_gentle(win.plan, win.winner, @position, has_captured(self)) {
+        and not stays_gentle(win.plan, win.winner, @position, has_captured(self, @moves_played)) {
           result.verdict is :unknown
         } else {
           result == found
@@ -212,7 +236,8 @@ pub fn Game.hunt(edit self, level: Level) -> Report {
 
   report = proof_search.hunt(@position, level.budget)
   if report.verdict is :forced(win) and win.winner == @computer {
-    if @is_gentle and not win.plan.is_gentle(win.winner, @position, @has_just_captured()) {
+    restraint = @restraint(@moves_played)
+    if @is_gentle and not win.plan.is_gentle(win.winner, @position, restraint.has_captured) {
       return Report { ..report, verdict: :unknown }
     }
 
@@ -261,7 +286,7 @@ pub fn Game.play_computer(edit self, level: Level) -> ComputerTurn {
 
   // The lookahead is denied its captures only when a gentle computer has just made one.
   claim before lookahead.best_move(_, _, may_capture) {
-    may_capture == not (old @is_gentle and has_captured(old self))
+    may_capture == not (old @is_gentle and has_captured(old self, old @moves_played))
   }
 
   hunt: Report? = if @announcement is none { @hunt(level) } else { none }
@@ -271,7 +296,7 @@ pub fn Game.play_computer(edit self, level: Level) -> ComputerTurn {
     lookahead.best_move(
       @position,
       level.depth,
-      may_capture: not (@is_gentle and @has_just_captured()),
+      may_capture: @restraint(@moves_played).may_capture(@position),
     )
   }
 
@@ -290,7 +315,7 @@ pub spec fn is_one_move_on(earlier: Game, move: Move, later: Game) -> Bool {
 fn Game.advance(edit self, move: Move) {
   proved require @position.allows(move)
   proved require if @rest_of_win is some(rest) and @is_computers_turn() { move == rest.next_move() }
-  proved require if @is_gentle and @is_computers_turn() and has_captured(self) {
+  proved require if @is_gentle and @is_computers_turn() and has_captured(self, @moves_played) {
     not @position.is_capture(move)
   }
 

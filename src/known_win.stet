@@ -1,6 +1,7 @@
 // Follows a forced win through the game, so that `proof` can start from the board as it stands.
 import ./forced_win { can_force_win, only_one_can_force_win, winning_plan_forces_win }
 import ./game { Announcement }
+import ./restraint { unrestrained }
 import ./rules { Move }
 
 pub type KnownWin {
@@ -30,16 +31,22 @@ pub fn quicker_win(known: KnownWin?, found: Announcement) -> KnownWin {
     found.win.winner,
     found.win.position,
     result.found.deadline() - found.moves_played,
+    unrestrained,
   )
 
   if known is some(earlier) and earlier.rest is some(rest) {
-    proof only_one_can_force_win(found.win.position, rest.win.plan.length, found.win.plan.length)
-    proof only_one_can_force_win(found.win.position, found.win.plan.length, rest.win.plan.length)
+    proof only_one_can_force_win(
+      found.win.position, rest.win.plan.length, found.win.plan.length, unrestrained,
+    )
+    proof only_one_can_force_win(
+      found.win.position, found.win.plan.length, rest.win.plan.length, unrestrained,
+    )
     proof winning_plan_forces_win(
       rest.win.plan,
       rest.win.winner,
       rest.win.position,
       earlier.found.deadline() - rest.moves_played,
+      unrestrained,
     )
     if rest.deadline() < found.deadline() { return earlier }
   }

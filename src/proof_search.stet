@@ -3,6 +3,7 @@ part search_tree
 
 import ./endings { nobody_is_ever_stuck }
 import ./forced_win { Branch, ForcedWin, Plan, can_force_win, is_winning }
+import ./restraint { unrestrained }
 import ./rules { Move, Position, Team, most_moves }
 
 pub type Verdict = forced(ForcedWin) | unknown
@@ -257,7 +258,7 @@ pub fn hunt(position: Position, budget: Int) -> Report {
 
   // A win is only reported if it's real. Anything less is unknown.
   claim if result.verdict is :forced(win) {
-    win.position == position and can_force_win(win.winner, position, win.plan.length)
+    win.position == position and can_force_win(win.winner, position, win.plan.length, unrestrained)
   }
 
   // Every plan that it reads out passes the check, and nothing else in it can fail.

@@ -1,6 +1,7 @@
 // Puts the verdicts on a finished game into words.
 import ./display
 import ./game { Game }
+import ./rules { Move }
 import ./verdicts { Verdict, judge }
 
 fn verdict_text(verdict: Verdict) -> Text {
@@ -11,11 +12,18 @@ fn verdict_text(verdict: Verdict) -> Text {
   }
 }
 
+// A gentle computer's captures weren't open to it just after it had made one.
+fn open_vaults(game: Game, number: Int) -> List<Move> {
+  require 1 <= number <= game.moves_played
+
+  game.restraint(number - 1).moves(game.record[number - 1].position)
+}
+
 // Returns a line that counts the vaults that were better than the one played, if there were any.
 fn better_vaults(game: Game, number: Int, played: Verdict) -> Text {
   if played is :wins(_) { return "" }
 
-  open = game.record[number - 1].position.moves().map(vault => judge(game, number, vault))
+  open = open_vaults(game, number).map(vault => judge(game, number, vault))
   winning = open.count(verdict => verdict is :wins(_))
   unknown = open.count(verdict => verdict is :unknown)
   if winning > 0 {
@@ -46,7 +54,7 @@ pub fn one_move(game: Game, number: Int) -> Text {
 
   played = game.record[number - 1]
   var text = display.board_before(number, played.position)
-  for vault in played.position.moves() {
+  for vault in open_vaults(game, number) {
     verdict = verdict_text(judge(game, number, vault))
     mark = if vault == played.move { "  <- played" } else { "" }
     text += "  {display.move_text(played.position, vault)}  ({verdict}){mark}\n"

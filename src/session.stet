@@ -9,6 +9,7 @@ import ./known_win { KnownWin, is_no_slower, quicker_win }
 import ./notation
 import ./openings
 import ./replay
+import ./restraint { unrestrained }
 import ./review
 import ./rules { Move, Position, Team }
 
@@ -358,6 +359,7 @@ fn Session.computer_turn(edit self) -> Text {
             team.opponent(),
             old @game.position,
             found.deadline() - old @game.moves_played,
+            unrestrained,
           ))
     }
   }

@@ -561,12 +561,14 @@ test "a gentle computer announces a win that it can deliver, even just after a c
     == ["Green announces a forced win, by move 5 at the latest.", "3. Green: 5 over 6 to 7"]
 }
 
-test "a review judges the capture that a gentle computer passed up" {
+test "a review leaves out the capture that a gentle computer passed up" {
   var session = gentle_green()
   _ = session.greet()
   _ = session.say("6 5")
   while session.game.position.moves().last() is some(move) { _ = session.say(as_typed(move)) }
-  expect session.say("review 3").has("  2 over 3 to 4, capture  (wins by move 3)")
+  listed = session.say("review 3")
+  expect listed.any(line => line.starts_with("  5 over 3 to 1, +2 laps  ("))
+  expect not listed.any(line => line.contains("capture"))
 }
 
 type Step =

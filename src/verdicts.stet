@@ -1,7 +1,7 @@
 // Judges the vaults that were open in a game, by what best play could have forced after each.
-import ./endings { nobody_is_ever_stuck }
 import ./forced_win { can_force_win, only_one_can_force_win }
-import ./game { Game, announcement_stays_true }
+import ./game { Game, announcement_stays_true, restraint_after }
+import ./restraint { Restraint, has_room, restraint_leaves_a_move }
 import ./rules { Move, Position, Team, fewest_frogs, laps_to_win }
 
 // A review looks this many moves ahead, counting the vault that it judges.
@@ -11,25 +11,39 @@ const horizon = 6
 pub type Verdict = wins(Int) | loses(Int) | unknown
 
 // Says that a verdict's win or loss can be forced against any defense, by the move that it names.
-pub spec fn is_true(verdict: Verdict, position: Position, number: Int, vault: Move) -> Bool {
-  team = position.to_move
-  position.allows(vault) and match verdict {
-    :wins(last) => last >= number and can_force_win(team, position.after(vault), last - number)
-    :loses(last) =>
-      last >= number and can_force_win(team.opponent(), position.after(vault), last - number)
+// `restraint` is what held the computer back before the vault.
+pub spec fn is_true(
+  verdict: Verdict,
+  position: Position,
+  restraint: Restraint,
+  number: Int,
+  vault: Move,
+) -> Bool {
+  if not restraint.allows(position, vault) { return false }
+  (team, next, later) = (position.to_move, position.after(vault), restraint.after(position, vault))
+  match verdict {
+    :wins(last) => last >= number and can_force_win(team, next, last - number, later)
+    :loses(last) => last >= number and can_force_win(team.opponent(), next, last - number, later)
     :unknown => true
   }
 }
 
 // Says that a verdict names any win that can be forced by five moves after the vault, and no later
 // than it can be. It doesn't use `horizon`, so that a slip there can't change the meaning too.
-pub spec fn misses_nothing(verdict: Verdict, position: Position, number: Int, vault: Move) -> Bool {
-  team = position.to_move
-  position.allows(vault) and every moves in 0..=5 {
-    (if can_force_win(team, position.after(vault), moves) {
+pub spec fn misses_nothing(
+  verdict: Verdict,
+  position: Position,
+  restraint: Restraint,
+  number: Int,
+  vault: Move,
+) -> Bool {
+  if not restraint.allows(position, vault) { return false }
+  (team, next, later) = (position.to_move, position.after(vault), restraint.after(position, vault))
+  every moves in 0..=5 {
+    (if can_force_win(team, next, moves, later) {
       verdict is :wins(last) and last <= number + moves
     })
-      and (if can_force_win(team.opponent(), position.after(vault), moves) {
+      and (if can_force_win(team.opponent(), next, moves, later) {
         verdict is :loses(last) and last <= number + moves
       })
   }
@@ -44,41 +58,54 @@ fn is_out_of_reach(team: Team, position: Position, moves: Size) -> Bool {
   })
 }
 
-proof fn out_of_reach_cannot_win(team: Team, position: Position, moves: Size) {
-  require is_out_of_reach(team, position, moves)
+proof fn out_of_reach_cannot_win(
+  team: Team,
+  position: Position,
+  moves: Size,
+  restraint: Restraint,
+) {
+  require is_out_of_reach(team, position, moves), has_room(restraint, position)
   decreases moves
 
-  claim not can_force_win(team, position, moves)
+  claim not can_force_win(team, position, moves, restraint)
 
   if moves > 0 and not position.is_over() {
-    nobody_is_ever_stuck(position)
+    restraint_leaves_a_move(restraint, position)
     prove every move: Move {
-      if position.allows(move) { not can_force_win(team, position.after(move), moves - 1) }
+      if position.allows(move) {
+        not can_force_win(team, position.after(move), moves - 1, restraint.after(position, move))
+      }
     } by {
       if position.allows(move) {
-        out_of_reach_cannot_win(team, position.after(move), moves - 1)
+        out_of_reach_cannot_win(
+          team,
+          position.after(move),
+          moves - 1,
+          restraint.after(position, move),
+        )
       }
     }
   }
 }
 
 // A capture is the likeliest move to settle a position, and so to save trying the others.
-fn captures_first(position: Position) -> List<Move> {
-  claim every move: Move { result.has(move) == position.allows(move) }
+fn captures_first(position: Position, restraint: Restraint) -> List<Move> {
+  claim every move: Move { result.has(move) == restraint.allows(position, move) }
 
-  position.moves().sorted_by(move => position.ring[move.landing()] is none)
+  restraint.moves(position).sorted_by(move => position.ring[move.landing()] is none)
 }
 
 // Tries every line of play that could matter. Unlike a hunt, it has no budget and misses nothing.
-fn wins_within(team: Team, position: Position, moves: Size) -> Bool {
+fn wins_within(team: Team, position: Position, moves: Size, restraint: Restraint) -> Bool {
+  proved require has_room(restraint, position)
   decreases moves
 
-  claim result == can_force_win(team, position, moves)
+  claim result == can_force_win(team, position, moves, restraint)
   claim terminates
   claim never panics except ["deep recursion"]
 
   if is_out_of_reach(team, position, moves) {
-    proof out_of_reach_cannot_win(team, position, moves)
+    proof out_of_reach_cannot_win(team, position, moves, restraint)
     return false
   }
 
@@ -87,34 +114,44 @@ fn wins_within(team: Team, position: Position, moves: Size) -> Bool {
 
   // The team needs one move that wins, and its opponent needs one that doesn't lose.
   is_own_turn = position.to_move == team
-  for move in captures_first(position) {
-    if wins_within(team, position.after(move), moves - 1) == is_own_turn { return is_own_turn }
+  vaults = captures_first(position, restraint)
+  for at, move in vaults {
+    invariant every tried in vaults[..at] {
+      position.allows(tried)
+        and is_own_turn
+          != can_force_win(team, position.after(tried), moves - 1, restraint.after(position, tried))
+    }
+
+    wins = wins_within(team, position.after(move), moves - 1, restraint.after(position, move))
+    if wins == is_own_turn { return is_own_turn }
   }
 
   not is_own_turn
 }
 
 // Judges a vault from `position` as move `number`, by the soonest win that's within the horizon.
-fn look_ahead(position: Position, number: Int, vault: Move) -> Verdict {
-  require position.allows(vault)
+fn look_ahead(position: Position, restraint: Restraint, number: Int, vault: Move) -> Verdict {
+  require restraint.allows(position, vault)
 
-  claim is_true(result, position, number, vault)
-  claim misses_nothing(result, position, number, vault)
+  claim is_true(result, position, restraint, number, vault)
+  claim misses_nothing(result, position, restraint, number, vault)
   claim if result is :wins(last) | :loses(last) { last <= number + 5 }
 
   team = position.to_move
   next = position.after(vault)
+  later = restraint.after(position, vault)
   prove every own in 0..=5 {
     every other in 0..=5 {
-      not (can_force_win(team, next, own) and can_force_win(team.opponent(), next, other))
+      not (can_force_win(team, next, own, later)
+        and can_force_win(team.opponent(), next, other, later))
     }
   } by {
-    only_one_can_force_win(next, other, own)
+    only_one_can_force_win(next, other, own, later)
   }
 
   for moves in 0..horizon {
-    if wins_within(team, next, moves) { return :wins(number + moves) }
-    if wins_within(team.opponent(), next, moves) { return :loses(number + moves) }
+    if wins_within(team, next, moves, later) { return :wins(number + moves) }
+    if wins_within(team.opponent(), next, moves, later) { return :loses(number + moves) }
   }
 
   :unknown
@@ -124,9 +161,10 @@ fn look_ahead(position: Position, number: Int, vault: Move) -> Verdict {
 // player had before it was made.
 fn by_announcement(game: Game, number: Int, vault: Move) -> Verdict {
   proved require 1 <= number <= game.moves_played
-  proved require game.record[number - 1].position.allows(vault)
+  proved require restraint_after(game, number - 1).allows(game.record[number - 1].position, vault)
 
-  claim is_true(result, game.record[number - 1].position, number, vault)
+  spec position = game.record[number - 1].position
+  claim is_true(result, position, restraint_after(game, number - 1), number, vault)
 
   proof announcement_stays_true(game)
   announced = game.announcement else return :unknown
@@ -141,16 +179,18 @@ fn by_announcement(game: Game, number: Int, vault: Move) -> Verdict {
 // Judges one of the vaults that were open at move `number`.
 pub fn judge(game: Game, number: Int, vault: Move) -> Verdict {
   require 1 <= number <= game.moves_played
-  require game.record[number - 1].position.allows(vault)
+  require game.restraint(number - 1).allows(game.record[number - 1].position, vault)
 
-  claim is_true(result, game.record[number - 1].position, number, vault)
-  claim misses_nothing(result, game.record[number - 1].position, number, vault)
+  // The verdict is about the opponent that was really played, gentle or not.
+  spec position = game.record[number - 1].position
+  claim is_true(result, position, restraint_after(game, number - 1), number, vault)
+  claim misses_nothing(result, position, restraint_after(game, number - 1), number, vault)
 
   // Only the announcement lets it name a move that's further ahead.
   claim if result is :wins(last) | :loses(last) {
     last <= number + 5 or (game.announcement is some(announced) and last == announced.deadline())
   }
 
-  verdict = look_ahead(game.record[number - 1].position, number, vault)
+  verdict = look_ahead(game.record[number - 1].position, game.restraint(number - 1), number, vault)
   if verdict is :unknown { by_announcement(game, number, vault) } else { verdict }
 }

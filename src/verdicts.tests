@@ -1,6 +1,7 @@
 import ./model
 import ./notation { parse_moves, parse_position }
 import ./openings
+import ./restraint { unrestrained }
 
 // Plays a person's moves and the computer's answers.
 fn Game.play_all(edit self, moves: Str) {
@@ -27,7 +28,7 @@ test "a verdict names the soonest win that plain minimax finds within six moves,
         break
       }
 
-      expect look_ahead(position, 11, vault) == expected
+      expect look_ahead(position, unrestrained, 11, vault) == expected
       verdicts.add(expected)
     }
   }
