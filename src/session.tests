@@ -561,6 +561,43 @@ test "a gentle computer announces a win that it can deliver, even just after a c
     == ["Green announces a forced win, by move 5 at the latest.", "3. Green: 5 over 6 to 7"]
 }
 
+test "a gentle computer looks past a rough plan, and announces a gentle one" {
+  start = notation.parse_position("4 6+1 1 / 2+1 15+1 3+1")
+  var session = Session(start, :green, :bullfrog, is_gentle: true)
+  expect session.greet()
+    .contains("\nGreen announces a forced win, by move 3 at the latest.\n1. Green: 6 over 4 to 2, ")
+  expect session.say("3 1")[1..3] == [
+    "3. Green: 2 over 1 to 0, +2 laps",
+    "Green wins, with a frog that went around the world 5 times!",
+  ]
+}
+
+// Green captures on its first move, and can then win by move 3 without capturing again.
+fn after_a_gentle_capture() -> Session {
+  start = notation.parse_position("16+1 1+1 7+2 / 9+2 10+3 14+0 13+1")
+  var session = Session(start, :green, :tadpole, is_gentle: true)
+  expect session.greet()
+    .contains("(stopped after 307 positions).\n1. Green: 16 over 13 to 10, +2 laps, capture\n")
+  session
+}
+
+test "it does so just after a capture too" {
+  var session = after_a_gentle_capture()
+  expect session.say("14 9")[1..3] == [
+    "Green announces a forced win, by move 3 at the latest.",
+    "3. Green: 10 over 9 to 8, +2 laps",
+  ]
+}
+
+test "and so does a hunt, on the player's turn" {
+  var session = after_a_gentle_capture()
+  expect session.say("hunt") == [
+    "Green can force a win by move 3. Type \"proof\" to see how.",
+    "Green announces a forced win, by move 3 at the latest.",
+  ]
+  expect session.say("9 1")[1] == "3. Green: 10 over 7 to 4, +2 laps"
+}
+
 test "a review leaves out the capture that a gentle computer passed up" {
   var session = gentle_green()
   _ = session.greet()
