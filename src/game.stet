@@ -223,6 +223,13 @@ pub fn Game.hunt(edit self, level: Level) -> Report {
     self == old self
   }
 
+  // It only says unknown once the budget is spent, or if a gentle computer has no gentle win.
+  claim if result.verdict is :unknown and result.positions < level.budget {
+    @is_gentle and @computer is some(team) and every moves: Int {
+      not can_force_win(team, @position, moves, restraint_after(self, @moves_played))
+    }
+  }
+
   // It holds back no other finding than a gentle computer's own win that isn't gentle.
   claim last proof_search.hunt returned found
     and if @is_gentle

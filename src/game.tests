@@ -137,6 +137,38 @@ test "a gentle computer doesn't claim a win that needs two captures running" {
   expect turn.move == lookahead.best_move(start, 3)
 }
 
+test "with budget to spare, a gentle computer announces the quickest gentle win that there is" {
+  set_time_limit(120s)
+  is_own_turn = each(true, false)
+  var past_rough_plans = 0
+  for seed in 0..60 {
+    start = model.random_position(seed, quiet_moves: 2)
+    computer = if is_own_turn { start.to_move } else { start.to_move.opponent() }
+
+    // In some games, it has just captured.
+    var game = Game(start, computer, is_gentle: true), manner = model.Manner.gentle
+    if is_own_turn and seed % 2 == 0 {
+      vault = start.moves().max_by(move => start.is_capture(move)) else panic("no move")
+      manner = manner.after(start.is_capture(vault))
+      game.advance(vault)
+    }
+
+    if game.position.is_over() { continue }
+    first = proof_search.hunt(game.position, Level.frog.budget)
+    report = game.hunt(:frog)
+    expect report.positions >= first.positions
+    if report.positions >= Level.frog.budget { continue }
+    for moves in 1..=5 {
+      expect (game.announcement is some(announced) and announced.win.plan.length <= moves)
+        == (model.winner_within(game.position, moves, computer, manner) == computer)
+    }
+
+    if report != first and game.announcement is not none { past_rough_plans += 1 }
+  }
+
+  expect past_rough_plans >= 3
+}
+
 test "a gentle computer still names its opponent's win, however rough" {
   start = parse_position("2 5 9 / 3 6 18")
   var game = Game(start, :red, is_gentle: true)
