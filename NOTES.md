@@ -1,11 +1,7 @@
 # Notes
 
 ## Open questions about the spec
-- **What should a gentle computer do with a forced win that needs two captures running?** It can't
-  both deliver that win and stay gentle, so today it never claims one. If the plan that a search
-  finds would capture twice running against any defense, the computer and `hunt` both say "unknown",
-  and it plays by its lookahead. It doesn't search again for a gentler plan, so it announces fewer
-  wins than it could. The other choice is to announce as before, and let that plan break rule 12.
+None.
 
 ## Rules that must always hold
 1. A frog lands on the exact reflection of its starting point in its partner, around the ring.
@@ -25,7 +21,7 @@
 10. A review changes nothing: not the game, nor `undo`, `proof` or the computer's later moves.
 11. A retry leaves everything just as that many undos would.
 12. A gentle computer doesn't capture on two of its moves in a row, even to win. Only its own moves
-    in the game as it now stands count.
+    in the game as it now stands count. It announces only the wins that it can deliver that way.
 13. Without `--gentle`, nothing holds the computer back, and nothing ever holds a person back.
 14. While an unfinished game has kept to a plan, the winner can follow `proof` and win by the move
     that it names. A game has kept to a plan if all the winner's moves since it was found were the
@@ -41,8 +37,11 @@
 - A gentle computer that has just captured plays the vault to an empty meridian that its lookahead
   rates best, and the first of equals. The lookahead still supposes that either team may capture on
   any later move. Once it has announced a win, it plays that plan's vault instead, as rule 4 needs.
-- A gentle computer makes no remark about holding back. When a win of its own goes unclaimed, the
-  "unknown" gives the positions that were searched, which may be fewer than the budget.
+- A gentle computer makes no remark about holding back. It and `hunt` first search as usual, quicker
+  wins included. Only if that ends in a plan of the computer's that captures twice running do they
+  start again for a gentle one, on what's left of the budget, which may be nothing.
+- "Unknown" counts the positions of both searches. That's fewer than the budget only if there's no
+  gentle win. They don't then say that the player can win.
 - If it proves that its opponent can win, it says so and plays on.
 - A search finishes the position that it's expanding, so it may go a few over its budget.
 - `hunt` always gets the bullfrog's budget. After an announcement, it doesn't search, and only

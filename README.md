@@ -61,8 +61,8 @@ kept to that and its rest wins sooner. Then `hunt` names the old one's move.
 
 With `--gentle`, at any level, the computer follows a capture with a vault to an empty meridian, so
 you get a move to recover in. It holds back even when a second capture would win. So it only
-announces a win if its plan never captures twice running. Of any other win for its team, it and
-`hunt` say "unknown".
+announces a win if its plan never captures twice running. If the plan that it finds would, it and
+`hunt` spend the rest of their budget looking for a gentle one, and otherwise say "unknown".
 
 A review says `wins by move 12`, `loses by move 12` or `unknown` of each vault. It looks six moves
 ahead, and knows of a longer win only if the computer announced it. With `--gentle`, it supposes that
@@ -88,8 +88,8 @@ Proved, of the rules:
 Proved, of forced wins:
 - A search reports a real forced win, or else "unknown". It always ends, at most 361 positions past
   its limit.
-- It says "unknown" only when it has reached that limit, or when the plan that it found would have a
-  gentle computer capture twice running.
+- It says "unknown" only when it has reached that limit, or when the computer is gentle and has no
+  gentle win of any length.
 - When the computer announces a win, it wins by the move that it names, against any defense. Only
   `undo`, `retry` or `new` can take that back.
 - When `hunt` names a team and a move, that team can force a win by then, from where the game stands.

@@ -210,8 +210,8 @@ pub fn Game.play(edit self, move: Move) {
 }
 
 // Hunts for a forced win by either team, on either's turn. If it finds the computer's, the computer
-// announces that win, and follows its plan from then on. A gentle computer couldn't follow a plan
-// that captures twice running, so whether it can win is then still unknown.
+// announces that win, and follows its plan from then on. A gentle computer's wins only count if
+// they never capture twice running.
 pub fn Game.hunt(edit self, level: Level) -> Report {
   proved require @announcement is none and not @position.is_over()
 
@@ -230,24 +230,11 @@ pub fn Game.hunt(edit self, level: Level) -> Report {
     }
   }
 
-  // It holds back no other finding than a gentle computer's own win that isn't gentle.
-  claim last proof_search.hunt returned found
-    and if @is_gentle
-        and found.verdict is :forced(win)
-        and win.winner == @computer
-        and not stays_gentle(win.plan, win.winner, @position, has_captured(self, @moves_played)) {
-          result.verdict is :unknown
-        } else {
-          result == found
-        }
+  // It holds back nothing that the search found.
+  claim last proof_search.hunt returned found and result == found
 
-  report = proof_search.hunt(@position, level.budget)
+  report = proof_search.hunt(@position, level.budget, @restraint(@moves_played))
   if report.verdict is :forced(win) and win.winner == @computer {
-    restraint = @restraint(@moves_played)
-    if @is_gentle and not win.plan.is_gentle(win.winner, @position, restraint.has_captured) {
-      return Report { ..report, verdict: :unknown }
-    }
-
     @announcement = Announcement { win, moves_played: @moves_played }
     @rest_of_win = win
   }

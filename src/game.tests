@@ -128,7 +128,8 @@ test "a gentle computer delivers what it announces against every defense, and st
 }
 
 test "a gentle computer doesn't claim a win that needs two captures running" {
-  start = parse_position("2 5 9 / 3 6 18")
+  start = parse_position("2+2 11+1 12+2 15+2 / 16+2 17+3 18+1")
+  expect model.winner_within(start, 4, :green, :gentle) == :red
   expect Game(start, :green).play_computer(:frog).hunt?.verdict is some(:forced(_))
 
   var game = Game(start, :green, is_gentle: true)
@@ -141,7 +142,7 @@ test "with budget to spare, a gentle computer announces the quickest gentle win 
   set_time_limit(120s)
   is_own_turn = each(true, false)
   var past_rough_plans = 0
-  for seed in 0..60 {
+  for seed in 0..120 {
     start = model.random_position(seed, quiet_moves: 2)
     computer = if is_own_turn { start.to_move } else { start.to_move.opponent() }
 
@@ -194,7 +195,14 @@ test "a gentle computer plays as any other does, except where that would capture
         expect turn.move == lookahead.best_move(position, level.depth, not has_captured)
         if turn.move != lookahead.best_move(position, level.depth) { held_back += 1 }
       } else if turn.hunt is some(report) {
-        expect report == proof_search.hunt(position, level.budget)
+        usual = proof_search.hunt(position, level.budget)
+        :forced(win) = usual.verdict else panic("no win was found")
+        if win.plan.is_gentle(win.winner, position, has_captured) {
+          expect report == usual
+        } else {
+          expect report.positions > usual.positions
+        }
+
         announced += 1
       }
 

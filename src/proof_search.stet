@@ -1,9 +1,8 @@
 // Proof-number search. It grows a game tree at whichever leaf would do most to settle the root.
 part search_tree
 
-import ./endings { nobody_is_ever_stuck }
-import ./forced_win { Branch, ForcedWin, Plan, can_force_win, is_winning }
-import ./restraint { unrestrained }
+import ./forced_win { Branch, ForcedWin, Plan, can_force_win, is_winning, stays_gentle }
+import ./restraint { Restraint, has_room, restraint_leaves_a_move, unrestrained }
 import ./rules { Move, Position, Team, most_moves }
 
 pub type Verdict = forced(ForcedWin) | unknown
@@ -82,17 +81,17 @@ fn work_to_beat(team: Team, position: Position) -> Int {
   position.frog_count(team).pow(8)
 }
 
-fn Tree.expand(edit self, at: Int, position: Position, depth: Int) {
-  proved require is_open(self, at, position, depth) and @nodes[at].child_count == 0
+fn Tree.expand(edit self, at: Int, position: Position, restraint: Restraint, depth: Int) {
+  proved require is_open(self, at, position, restraint, depth) and @nodes[at].child_count == 0
 
   claim never panics
   claim is_sound(self, at) and has_grown(old self, self)
   claim @nodes[at].child_count > 0 and not @nodes[at].is_settled()
   claim @nodes[..at] == (old @nodes)[..at]
 
-  proof nobody_is_ever_stuck(position)
+  proof restraint_leaves_a_move(restraint, position)
   first = @nodes.size
-  moves = position.moves()
+  moves = restraint.moves(position)
   for index, move in moves {
     invariant @nodes.size == first + index and @places.size == @nodes.size
     invariant @nodes[..first] == old @nodes and @places[..first] == old @places
@@ -108,7 +107,14 @@ fn Tree.expand(edit self, at: Int, position: Position, depth: Int) {
     next = position.after(move)
     leaf = @new_leaf(move, next, depth + 1)
     @nodes.push(leaf)
-    @places = proof_only(@places + [Place { position: next, depth: depth + 1, parent: at }])
+    spec place = Place {
+      position: next,
+      restraint: restraint.after(position, move),
+      depth: depth + 1,
+      parent: at,
+    }
+
+    @places = proof_only(@places + [place])
     if leaf.is_lost() { break }  // One winning move is enough.
   }
 
@@ -161,8 +167,8 @@ fn Tree.most_proving_child(self, at: Int) -> Int {
 }
 
 // Expands the most-proving leaf below a node, and updates the nodes on the way back up.
-fn Tree.grow(edit self, at: Int, position: Position, depth: Int) {
-  proved require is_open(self, at, position, depth)
+fn Tree.grow(edit self, at: Int, position: Position, restraint: Restraint, depth: Int) {
+  proved require is_open(self, at, position, restraint, depth)
   decreases @nodes.size - at
 
   claim never panics except ["deep recursion"]
@@ -171,10 +177,11 @@ fn Tree.grow(edit self, at: Int, position: Position, depth: Int) {
   claim @nodes[..at] == (old @nodes)[..at]
 
   if @nodes[at].child_count == 0 {
-    @expand(at, position, depth)
+    @expand(at, position, restraint, depth)
   } else {
     child = @most_proving_child(at)
-    @grow(child, position.after(@move_to(child)), depth + 1)
+    move = @move_to(child)
+    @grow(child, position.after(move), restraint.after(position, move), depth + 1)
   }
 
   @update_numbers(at)
@@ -188,10 +195,17 @@ fn Tree.plan(self, at: Int) -> Plan {
   proved require @nodes[at].is_settled()
   decreases @nodes.size - at
 
-  // The plan beats every defense, unless it's for the team that only outlasted a deadline.
+  // The plan beats every defense, unless its team only outlasted a deadline or beat a restrained
+  // opponent. A restrained team's own plan is gentle.
   spec position = @places[at].position
   spec winner = winner_at(@nodes[at], position)
-  claim if @deadline?.team != winner.opponent() { is_winning(result, winner, position) }
+  spec restraint = @places[at].restraint
+  spec is_real = @deadline?.team != winner.opponent() and restraint.team != winner.opponent()
+  claim if is_real { is_winning(result, winner, position) }
+  claim if restraint.team == winner {
+    stays_gentle(result, winner, position, restraint.has_captured)
+  }
+
   claim result.length < @nodes.size - at
   claim never panics except ["deep recursion"]
 
@@ -199,10 +213,16 @@ fn Tree.plan(self, at: Int) -> Plan {
   spec first = @nodes[at].first_child
   for index, child in @children(at) {
     invariant every branch in plan.branches {
-      position.allows(branch.move)
+      restraint.allows(position, branch.move)
         and branch.rest.length < plan.length
-        and (@deadline?.team == winner.opponent()
-          or is_winning(branch.rest, winner, position.after(branch.move)))
+        and (not is_real or is_winning(branch.rest, winner, position.after(branch.move)))
+        and (restraint.team != winner
+          or stays_gentle(
+            branch.rest,
+            winner,
+            position.after(branch.move),
+            restraint.after(position, branch.move).has_captured,
+          ))
     }
 
     invariant every done in first..first + index {
@@ -221,64 +241,127 @@ fn Tree.plan(self, at: Int) -> Plan {
   plan
 }
 
-// A deadline that's missed says nothing about the real game, so its verdict is unknown too.
-fn search(position: Position, budget: Int, deadline: Deadline?) -> Report {
-  proved require budget <= largest_budget
+// Says that a verdict doesn't have a restrained team capture twice running to win.
+pub spec fn is_within(verdict: Verdict, restraint: Restraint) -> Bool {
+  if verdict is :forced(win) and win.winner == restraint.team {
+    stays_gentle(win.plan, win.winner, win.position, restraint.has_captured)
+  }
+}
+
+// Says that there's a restrained team, and that it can't force a win however long it's given.
+pub spec fn has_no_gentle_win(position: Position, restraint: Restraint) -> Bool {
+  restraint.team is some(team)
+    and every moves: Int { not can_force_win(team, position, moves, restraint) }
+}
+
+// A win over a deadline or a restraint isn't one against every defense, so it's unknown too.
+fn search(position: Position, budget: Int, deadline: Deadline?, restraint: Restraint) -> Report {
+  proved require budget <= largest_budget and has_room(restraint, position)
 
   claim if result.verdict is :forced(win) { win.position == position }
+  claim is_within(result.verdict, restraint)
   claim terminates
   claim never panics except ["deep recursion"]
   claim 1 <= result.positions <= max(budget, 1) + most_moves
-  claim if deadline is none and result.verdict is :unknown { result.positions >= budget }
+  claim if deadline is none and result.verdict is :unknown {
+    result.positions >= budget or has_no_gentle_win(position, restraint)
+  }
 
-  var tree = Tree { deadline, places: proof_only([Place { position, depth: 0, parent: -1 }]) }
+  var tree = Tree {
+    deadline,
+    places: proof_only([Place { position, restraint, depth: 0, parent: -1 }]),
+  }
+
   tree.nodes.push(tree.new_leaf(none, position, 0))
   while not tree.nodes[0].is_settled() and tree.nodes.size < budget {
     // A sound tree with an unsettled root has a leaf to expand, so each step adds a node.
     invariant is_sound(tree, -1)
     decreases budget + most_moves - tree.nodes.size
 
-    tree.grow(0, position, 0)
+    tree.grow(0, position, restraint, 0)
   }
 
   root = tree.nodes[0]
   unknown = Report { verdict: :unknown, positions: tree.nodes.size }
   if not root.is_settled() { return unknown }
   winner = if root.is_won() { position.to_move } else { position.to_move.opponent() }
-  if deadline?.team == winner.opponent() { return unknown }
+  loser = winner.opponent()
+  if deadline?.team == loser { return unknown }
+  if restraint.team == loser {
+    prove every moves: Int {
+      deadline is not none or not can_force_win(loser, position, moves, restraint)
+    } by {
+      if deadline is none { loser_cannot_win(tree, 0, loser, moves) }
+    }
+
+    return unknown
+  }
 
   win = ForcedWin.of(winner, position, tree.plan(0)) else panic("the search made a faulty plan")
   Report { verdict: :forced(win), positions: tree.nodes.size }
 }
 
-// Hunts for a forced win by either team, and stops once it has looked at `budget` positions. The
-// first win that it finds may dawdle, so it spends what's left on looking for quicker ones.
-pub fn hunt(position: Position, budget: Int) -> Report {
-  proved require budget <= largest_budget
+// The first win that a search finds may dawdle, so this spends what's left on quicker ones.
+fn quickest_win(position: Position, budget: Int, restraint: Restraint) -> Report {
+  proved require budget <= largest_budget and has_room(restraint, position)
 
-  // A win is only reported if it's real. Anything less is unknown.
-  claim if result.verdict is :forced(win) {
-    win.position == position and can_force_win(win.winner, position, win.plan.length, unrestrained)
+  claim if result.verdict is :forced(win) { win.position == position }
+  claim is_within(result.verdict, restraint)
+  claim terminates
+  claim never panics except ["deep recursion"]
+  claim 1 <= result.positions <= max(budget, 1) + most_moves
+  claim if result.verdict is :unknown {
+    result.positions >= budget or has_no_gentle_win(position, restraint)
   }
 
-  // Every plan that it reads out passes the check, and nothing else in it can fail.
-  claim never panics except ["deep recursion"]
-
-  // It ends, at most one expansion past its budget, and only gives up once the budget is spent.
-  claim terminates
-  claim result.positions <= max(budget, 1) + most_moves
-  claim if result.verdict is :unknown { result.positions >= budget }
-
-  var report = search(position, budget, none)
+  var report = search(position, budget, none, restraint)
   while report.verdict is :forced(win) and win.plan.length > 2 and report.positions < budget {
     decreases budget + most_moves - report.positions
 
     deadline = Deadline { team: win.winner, moves: win.plan.length - 2 }
-    quicker = search(position, budget - report.positions, deadline)
+    quicker = search(position, budget - report.positions, deadline, restraint)
     report.positions += quicker.positions
     if quicker.verdict is :unknown { break }
     report.verdict = quicker.verdict
   }
 
   report
+}
+
+// Hunts for a forced win by either team, and stops once it has looked at `budget` positions. If the
+// win is a restrained team's, and captures twice running, it goes on to look for a gentle one.
+pub fn hunt(position: Position, budget: Int, restraint: Restraint = unrestrained) -> Report {
+  proved require budget <= largest_budget and has_room(restraint, position)
+
+  // A win is only reported if it's real, and its team can deliver it. Anything less is unknown.
+  claim if result.verdict is :forced(win) {
+    win.position == position and can_force_win(win.winner, position, win.plan.length, unrestrained)
+  }
+
+  claim is_within(result.verdict, restraint)
+
+  // Every plan that it reads out passes the check, and nothing else in it can fail.
+  claim never panics except ["deep recursion"]
+
+  // It ends, at most one expansion past its budget. It only gives up once the budget is spent, or
+  // there's no gentle win to find.
+  claim terminates
+  claim result.positions <= max(budget, 1) + most_moves
+  claim if result.verdict is :unknown {
+    result.positions >= budget or has_no_gentle_win(position, restraint)
+  }
+
+  // The restraint changes no other finding than its own team's win that isn't gentle.
+  spec usual = quickest_win(position, budget, unrestrained)
+  claim if is_within(usual.verdict, restraint) { result == usual }
+
+  report = quickest_win(position, budget, unrestrained)
+  is_rough = report.verdict is :forced(win)
+    and win.winner == restraint.team
+    and not win.plan.is_gentle(win.winner, position, restraint.has_captured)
+  if not is_rough { return report }
+  if report.positions >= budget { return Report { ..report, verdict: :unknown } }
+
+  gentle = quickest_win(position, budget - report.positions, restraint)
+  Report { ..gentle, positions: report.positions + gentle.positions }
 }

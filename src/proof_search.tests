@@ -17,7 +17,7 @@ test "it finds the quickest win that plain minimax does, and claims none quicker
 
 test "a search that's cut short says unknown, even one step from the end" {
   position = parse_position("2 5 9 / 3 6 18")
-  whole = search(position, 100_000, none)
+  whole = search(position, 100_000, none, unrestrained)
   expect whole.verdict is :forced(_) and whole.positions > 100
 
   // The last expansion adds at most one position for each of three frogs' five partners.
@@ -30,4 +30,22 @@ test "a hard position uses up the budget, and no more than one expansion beyond 
   report = hunt(parse_position("1 5 8 16 / 3 7 10 18"), 5_000)
   expect report.verdict is :unknown
   expect 5_000 <= report.positions < 5_000 + 4 * 7
+}
+
+test "the search for a gentle plan shares the budget, and counts the positions of both" {
+  position = parse_position("4 6+1 1 / 2+1 15+1 3+1")
+  gentle = Restraint { team: :green }
+  rough = hunt(position, 10_000)
+  whole = hunt(position, 10_000, gentle)
+  expect rough.positions == 123
+  expect whole.verdict is :forced(win) and win.plan.length == 3
+  expect whole.positions == 123 + quickest_win(position, 10_000, gentle).positions
+
+  for budget in 1..whole.positions {
+    report = hunt(position, budget, gentle)
+    expect report.positions < budget + 3 * 5
+    if report.verdict is :unknown { expect report.positions >= budget }
+  }
+
+  expect hunt(position, 123, gentle) == Report { verdict: :unknown, positions: 123 }
 }

@@ -3,7 +3,7 @@
 part of proof_search
 
 // Where a node stands in the game. The root's parent is -1.
-spec data Place { position: Position, depth: Int, parent: Int }
+spec data Place { position: Position, restraint: Restraint, depth: Int, parent: Int }
 
 // A node is won, is lost, or has work left on both sides.
 spec fn has_sound_numbers(node: Node) -> Bool {
@@ -27,13 +27,14 @@ spec fn is_sound_leaf(node: Node, position: Position, deadline: Deadline?) -> Bo
 
 spec fn is_child(node: Node, place: Place, parent: Int, from: Place) -> Bool {
   node.move is some(move)
-    and from.position.allows(move)
+    and from.restraint.allows(from.position, move)
     and place.position == from.position.after(move)
+    and place.restraint == from.restraint.after(from.position, move)
     and place.depth == from.depth + 1
     and place.parent == parent
 }
 
-// A node's children come after it, and it has one for every move, unless one of them wins.
+// A node's children come after it, and it has one for every open move, unless one of them wins.
 spec fn is_linked(nodes: [Node], places: [Place], at: Int) -> Bool {
   if not (0 <= at < nodes.size and nodes.size == places.size) { return false }
   first = nodes[at].first_child
@@ -43,7 +44,7 @@ spec fn is_linked(nodes: [Node], places: [Place], at: Int) -> Bool {
     and end <= nodes.size
     and every child in first..end { is_child(nodes[child], places[child], at, places[at]) }
     and (nodes[end - 1].is_lost() or every move: Move {
-      if places[at].position.allows(move) {
+      if places[at].restraint.allows(places[at].position, move) {
         any child in first..end { nodes[child].move == move }
       }
     })
@@ -71,16 +72,38 @@ spec fn is_sound(tree: Tree, stale: Int) -> Bool {
     }
 }
 
-spec fn is_open(tree: Tree, at: Int, position: Position, depth: Int) -> Bool {
+spec fn is_open(tree: Tree, at: Int, position: Position, restraint: Restraint, depth: Int) -> Bool {
   is_sound(tree, -1)
     and 0 <= depth <= at < tree.nodes.size < largest_budget
     and not tree.nodes[at].is_settled()
     and tree.places[at].position == position
+    and tree.places[at].restraint == restraint
     and tree.places[at].depth == depth
+    and has_room(restraint, position)
 }
 
 spec fn has_grown(earlier: Tree, later: Tree) -> Bool {
   earlier.nodes.size < later.nodes.size <= earlier.nodes.size + most_moves
     and earlier.places.is_prefix_of(later.places)
     and later.deadline == earlier.deadline
+}
+
+// Without a deadline, the team that a node is settled against can't win there, however long it has.
+proof fn loser_cannot_win(tree: Tree, at: Int, team: Team, moves: Int) {
+  require is_sound(tree, -1), tree.deadline is none, 0 <= at < tree.nodes.size
+  require tree.nodes[at].is_settled(), team != winner_at(tree.nodes[at], tree.places[at].position)
+  decreases tree.nodes.size - at
+
+  claim not can_force_win(team, tree.places[at].position, moves, tree.places[at].restraint)
+
+  node = tree.nodes[at]
+  prove every child in node.first_child..node.first_child + node.child_count {
+    if node.is_lost() or tree.nodes[child].is_lost() {
+      not can_force_win(team, tree.places[child].position, moves - 1, tree.places[child].restraint)
+    }
+  } by {
+    if node.is_lost() or tree.nodes[child].is_lost() {
+      loser_cannot_win(tree, child, team, moves - 1)
+    }
+  }
 }

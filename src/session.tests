@@ -532,33 +532,36 @@ test "a gentle computer stays gentle in another opening" {
   expect session == Session(openings.position(1), :red, :tadpole, is_gentle: true)
 }
 
-// Green can force a win from here, but some defenses make its plan capture twice running.
+// Green can force a win from here, but only by capturing twice running against some defenses.
 fn gentle_green() -> Session {
-  Session(notation.parse_position("2 5 9 / 3 6 18"), :green, :frog, is_gentle: true)
+  start = notation.parse_position("2+2 11+1 12+2 15+2 / 16+2 17+3 18+1")
+  Session(start, :green, :frog, is_gentle: true)
 }
 
 test "neither a gentle computer nor a hunt names a win that it couldn't deliver" {
   var session = gentle_green()
   expect session.greet()
-    .contains("\nGreen's hunt for a forced win: unknown (stopped after 5,349 positions).\n")
+    .contains("\nGreen's hunt for a forced win: unknown (stopped after 1,117 positions).\n")
   expect session.say("hunt")
-    == ["The hunt for a forced win: unknown (stopped after 3,032 positions)."]
+    == ["The hunt for a forced win: unknown (stopped after 932 positions)."]
   expect session.say("proof") == ["No forced win has been found in this game."]
 
-  // 2 over 3 would now capture again, and win.
-  expect session.say("6 5") == [
-    "2. Red: 6 over 5 to 4, +2 laps",
-    "Green's hunt for a forced win: unknown (stopped after 2 positions).",
-    "3. Green: 5 over 3 to 1, +2 laps",
+  // 11 over 18 would now capture again, and win.
+  expect session.say("16 11") == [
+    "2. Red: 16 over 11 to 6, +2 laps",
+    "Green's hunt for a forced win: unknown (stopped after 47 positions).",
+    "3. Green: 2 over 6 to 10",
     "Red to move.",
   ]
 }
 
 test "a gentle computer announces a win that it can deliver, even just after a capture" {
   var session = gentle_green()
-  expect session.greet().contains("\n1. Green: 9 over 6 to 3, +2 laps, capture\n")
-  expect session.say("18 6")[1..3]
-    == ["Green announces a forced win, by move 5 at the latest.", "3. Green: 5 over 6 to 7"]
+  expect session.greet().contains("\n1. Green: 15 over 16 to 17, capture\n")
+  expect session.say("16 2")[1..3] == [
+    "Green announces a forced win, by move 5 at the latest.",
+    "3. Green: 11 over 7 to 3, +2 laps",
+  ]
 }
 
 test "a gentle computer looks past a rough plan, and announces a gentle one" {
@@ -601,10 +604,10 @@ test "and so does a hunt, on the player's turn" {
 test "a review leaves out the capture that a gentle computer passed up" {
   var session = gentle_green()
   _ = session.greet()
-  _ = session.say("6 5")
+  _ = session.say("16 11")
   while session.game.position.moves().last() is some(move) { _ = session.say(as_typed(move)) }
   listed = session.say("review 3")
-  expect listed.any(line => line.starts_with("  5 over 3 to 1, +2 laps  ("))
+  expect listed.any(line => line.starts_with("  2 over 6 to 10  ("))
   expect not listed.any(line => line.contains("capture"))
 }
 

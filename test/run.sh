@@ -23,7 +23,8 @@ grep -q "^Green's hunt for a forced win: unknown (stopped after 2,000,0.. positi
 grep -qx '1. Green: 8 over 1 to 13, +1 lap' out
 
 # A gentle bullfrog passes up a second capture too, though that one would win.
-echo '6 5' | "$PROGRAM" --gentle --computer green --level bullfrog --position '2 5 9 / 3 6 18' > out
+echo '16 11' | "$PROGRAM" --gentle --computer green --level bullfrog \
+  --position '2+2 11+1 12+2 15+2 / 16+2 17+3 18+1' > out
 grep -q '^1\. Green: .*, capture$' out
 grep '^3\. Green: ' out | grep -qv 'capture$'
 
