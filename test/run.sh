@@ -44,3 +44,11 @@ status=0
 "$PROGRAM" < . > out 2> err || status=$?
 test "$status" -eq 1
 grep -q '^leapfrog: ' err
+
+# So does output that can't be written, whether it's the game's or the help.
+for arguments in '' --help -h; do
+  status=0
+  "$PROGRAM" $arguments < /dev/null > /dev/full 2> err || status=$?
+  test "$status" -eq 1
+  grep -q '^leapfrog: ' err
+done
