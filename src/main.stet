@@ -37,8 +37,20 @@ fn converse(edit session: Session) {
   }
 }
 
+// The library would exit with 101 if it couldn't print this.
+fn print_help(lines: [LogLine]) -> u8 {
+  io.write_stdout(lines.map(line => "{line}\n").join("")) catch e {
+    return io.report(1, "leapfrog: {e}")
+  }
+
+  0
+}
+
 fn main() -> u8 {
-  options = cli.read<Options>("leapfrog") catch e { return cli.report(e) }
+  options = cli.read<Options>("leapfrog", prints_help: false) catch e {
+    return if e.reason == :help { print_help(e.help) } else { cli.report(e) }
+  }
+
   start = options.start() catch e { return io.report(2, "leapfrog: --position: {e.message}") }
   var session = Session(start, options.computer.team, options.level, options.gentle)
   converse(edit session) catch e { return io.report(1, "leapfrog: {e}") }
