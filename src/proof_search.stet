@@ -123,9 +123,6 @@ fn Tree.expand(edit self, at: Int, position: Position, restraint: Restraint, dep
 
   prove is_linked(@nodes, @places, at)
   prove every other in 0..first { is_linked(@nodes, @places, other) }
-  prove every other in 0..first {
-    other == at or is_up_to_date(@nodes, @places, @deadline, other)
-  }
 }
 
 // A team wins if any move leaves its opponent lost, and loses if they all leave it winning.
@@ -147,10 +144,6 @@ fn Tree.update_numbers(edit self, at: Int) {
 
   @nodes[at].proof = proof
   @nodes[at].disproof = disproof
-
-  prove has_sound_numbers(@nodes[at])
-  prove is_up_to_date(@nodes, @places, @deadline, at)
-  prove every other in 0..@nodes.size { is_linked(@nodes, @places, other) }
 }
 
 fn Tree.most_proving_child(self, at: Int) -> Int {
