@@ -34,6 +34,13 @@ pub fn show(announced: Announcement, defenses: [Move]) -> Text {
         and shown_from == last_from.after(last_move))
   }
 
+  // On the winner's turn, it starts with the plan's own move.
+  claim before display.numbered_move(shown_number, shown_from, shown_move) {
+    if shown_number == announced.moves_played + 1 and shown_from.to_move == announced.win.winner {
+      shown_move == announced.win.next_move()
+    }
+  }
+
   var win = announced.win, number: Int = announced.moves_played, untried = defenses
   var text = display.board_before(number + 1, win.position)
   text += "{win.winner.title} wins by move {announced.deadline()}. "
@@ -42,6 +49,7 @@ pub fn show(announced: Announcement, defenses: [Move]) -> Text {
   while not win.position.is_over() {
     invariant win.winner == announced.win.winner
     invariant announced.moves_played <= number <= announced.deadline() - win.plan.length
+    invariant number > announced.moves_played or win == announced.win
 
     position = win.position
     var move = win.next_move(), note = ""
