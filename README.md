@@ -99,6 +99,10 @@ Proved, of forced wins:
   for the computer only if it's the announced one, and no other win after an announcement.
 - Whatever defense you try, `proof` shows only allowed moves, one after another. They don't go past
   the named move, or end in a win for the other team.
+- While an unfinished game has kept to a plan, `proof` starts from the board as it stands. A winner
+  who plays its first move at each turn wins by the move that it names. No defense, hunt or search
+  by the computer makes that move later.
+- After an announcement, the computer's moves come from the very plan that `proof` shows.
 
 Proved, of a gentle computer:
 - It never captures on two of its moves in a row, in the game as it stands. So you never lose two
@@ -111,6 +115,8 @@ Proved, of a gentle computer:
 Proved, of reviews:
 - A verdict that names a win or a loss is true against any defense, by the move that it names. That
   includes those that come from an announcement.
+- That and the next rule are for the opponent that was really played. A gentle computer never
+  captures twice running, counting its last move before the vault that's judged.
 - A win or a loss that can be forced within the six moves is never called unknown, and is given its
   soonest move. The only later move that a verdict can name is the announced one.
 - The moves that are reviewed are all allowed, and lead one after another to the final position.
@@ -129,7 +135,8 @@ Proved, of a session:
 
 Where the proofs stop:
 - A win that `hunt` or the computer finds for you beats every capture, even with `--gentle`. So they
-  can miss a win of yours that depends on the computer's holding back, though `review` sees it.
+  can miss a win of yours that depends on the computer's holding back, though `review` sees those
+  within its six moves.
 - The proofs don't say how long a reply takes, or that there's enough memory and stack for it.
 - Two crashes are left out: a miswritten opening (all eight are tested), and a proof with more lines
   of play than 64 bits can count. Both are checked at run time.
@@ -141,12 +148,16 @@ Only tested:
   moves in the tests. The tadpole and the frog search less, and can miss even those. Any search can
   miss a longer win, or name a later move than it needs to, so "unknown" doesn't mean that you're safe.
 - That you're told when a search has found a win for you.
-- That the computer's winning moves are the very ones that `proof` shows. That they win in time is
-  proved.
+- That the search for a gentle plan finds the quickest one when it has budget to spare, and that the
+  positions of both searches are counted.
+- That the computer's later winning moves are the ones that `proof` prints after its first.
+- That a new win replaces one that's just as quick, and that `proof` goes back to where the win was
+  found once the winner leaves the plan.
 - That looking ahead picks the best-rated vault and the first of equals, also when a gentle computer
   may not capture. That the vault is allowed is proved.
-- Which vaults an announcement covers in a review. That a review prints each verdict beside the right
-  vault, with the right counts, and that 40 moves take less than five seconds.
+- Which vaults an announcement covers in a review. That a review lists just the vaults that were
+  open, each with its own verdict, with the right counts, and that 40 moves take less than five
+  seconds.
 - Which refusal `review` or `retry` gives.
 - That each option reaches the game, and each level searches and looks ahead as far as it should.
 - That each typed line is read as the right command or vault, and that `proof` plays the defense
