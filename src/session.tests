@@ -1,18 +1,10 @@
+import ./player { without_pictures }
+
 fn against_red(position: Str) -> Session { Session(notation.parse_position(position), :red, :frog) }
 
 // Returns the lines of the reply, apart from the pictures of the ring.
 fn Session.say(edit self, line: Str) -> List<Text> {
-  reply = @respond(line) else panic("the session ended")
-  var lines = List<Text>(), is_picture = false
-  for printed in reply.lines() {
-    if printed.is_empty() {
-      is_picture = not is_picture
-    } else if not is_picture {
-      lines.push(printed)
-    }
-  }
-
-  lines
+  without_pictures(@respond(line) else panic("the session ended"))
 }
 
 test "the computer answers a move, and says that its unfinished search is unknown" {

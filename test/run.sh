@@ -17,7 +17,7 @@ done
 
 # The bullfrog hunts that far too.
 "$PROGRAM" --computer green --level bullfrog < /dev/null > out
-grep -q "^Green's hunt for a forced win: unknown (stopped after 2,000,0.. positions)" out
+grep -q "^Green's hunt for a forced win: unknown (stopped after 2,000,001 positions)" out
 
 # It then looks six moves ahead. Every other depth from one to seven picks another vault here.
 grep -qx '1. Green: 8 over 1 to 13, +1 lap' out
