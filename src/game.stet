@@ -1,5 +1,6 @@
 // A game in progress, and the computer's promise to win it.
 import ./forced_win { ForcedWin, can_force_win, stays_gentle, winning_plan_forces_win }
+import ./known_win { DatedWin }
 import ./lookahead
 import ./proof_search { Report }
 import ./restraint { Restraint, unrestrained }
@@ -13,12 +14,6 @@ pub table Level | budget: Int | depth: Int {
   bullfrog      | 2_000_000   | 6
 }
 
-// The computer announced `win` after `moves_played` moves.
-pub data Announcement { win: ForcedWin, moves_played: Size }
-
-// Returns the number of the move by which the computer said that it would have won.
-pub fn Announcement.deadline(self) -> Int { @moves_played + @win.plan.length }
-
 // A move of the game, and the position that it was played from.
 pub data PlayedMove { position: Position, move: Move }
 
@@ -27,7 +22,7 @@ pub type Game {
   pub readonly computer: Team?,  // This is none if two people are playing.
   pub readonly is_gentle: Bool,  // A gentle computer never captures twice running.
   pub readonly moves_played: Size = 0,
-  pub readonly announcement: Announcement? = none,
+  pub readonly announcement: DatedWin? = none,
   pub readonly rest_of_win: ForcedWin? = none,
   pub readonly record: List<PlayedMove> = [],
 }
@@ -141,13 +136,13 @@ proof fn only_a_capture_costs_a_frog(game: Game, player: Team, at: Int) {
 
 // Says that the game really stood at a win's position after the number of moves that it counts
 // from.
-pub spec fn is_dated_rightly(found: Announcement, game: Game) -> Bool {
+pub spec fn is_dated_rightly(found: DatedWin, game: Game) -> Bool {
   found.moves_played <= game.moves_played
     and position_after(game, found.moves_played) == found.win.position
 }
 
 // Says that a win can be forced from where the game stands now, by the move that it names.
-pub spec fn can_be_delivered(found: Announcement, game: Game) -> Bool {
+pub spec fn can_be_delivered(found: DatedWin, game: Game) -> Bool {
   can_force_win(found.win.winner, game.position, found.deadline() - game.moves_played, unrestrained)
 }
 
@@ -218,7 +213,7 @@ pub fn Game.hunt(edit self, level: Level) -> Report {
   claim has_same_moves(old self, self)
   claim if result.verdict is :forced(win) { win.position == @position }
   claim if result.verdict is :forced(win) and win.winner == @computer {
-    @announcement == Announcement { win, moves_played: @moves_played } and @rest_of_win == win
+    @announcement == DatedWin { win, moves_played: @moves_played } and @rest_of_win == win
   } else {
     self == old self
   }
@@ -235,7 +230,7 @@ pub fn Game.hunt(edit self, level: Level) -> Report {
 
   report = proof_search.hunt(@position, level.budget, @restraint(@moves_played))
   if report.verdict is :forced(win) and win.winner == @computer {
-    @announcement = Announcement { win, moves_played: @moves_played }
+    @announcement = DatedWin { win, moves_played: @moves_played }
     @rest_of_win = win
   }
 
@@ -265,7 +260,7 @@ pub fn Game.play_computer(edit self, level: Level) -> ComputerTurn {
   claim if result.hunt?.verdict is some(:forced(win)) { win.position == old @position }
   claim if result.hunt is some(report) {
     if report.verdict is :forced(win) and win.winner == @computer {
-      @announcement == Announcement { win, moves_played: old @moves_played }
+      @announcement == DatedWin { win, moves_played: old @moves_played }
     } else {
       @announcement is none
     }

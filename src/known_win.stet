@@ -1,25 +1,30 @@
 // Follows a forced win through the game, so that `proof` can start from the board as it stands.
-import ./forced_win { can_force_win, only_one_can_force_win, winning_plan_forces_win }
-import ./game { Announcement }
+import ./forced_win { ForcedWin, can_force_win, only_one_can_force_win, winning_plan_forces_win }
 import ./restraint { unrestrained }
 import ./rules { Move }
 
+// A forced win for either team, from where the game stood after `moves_played` moves.
+pub data DatedWin { win: ForcedWin, moves_played: Size }
+
+// Returns the number of the move by which the win comes, counted from the game's start.
+pub fn DatedWin.deadline(self) -> Int { @moves_played + @win.plan.length }
+
 pub type KnownWin {
-  pub readonly found: Announcement,
-  pub readonly rest: Announcement?,  // This is none once the winner has left the plan.
+  pub readonly found: DatedWin,
+  pub readonly rest: DatedWin?,  // This is none once the winner has left the plan.
 }
   claim if @rest is some(rest) { is_no_slower(rest, @found) }
 
 // Says that a win is for the same team as an earlier one, and by the same move or a sooner one.
-pub spec fn is_no_slower(later: Announcement, earlier: Announcement) -> Bool {
+pub spec fn is_no_slower(later: DatedWin, earlier: DatedWin) -> Bool {
   later.win.winner == earlier.win.winner and later.deadline() <= earlier.deadline()
 }
 
-pub fn KnownWin.new(found: Announcement) -> KnownWin { KnownWin { found, rest: found } }
+pub fn KnownWin.new(found: DatedWin) -> KnownWin { KnownWin { found, rest: found } }
 
 // Chooses between the known win and one that has just been found. The known one only stays if the
 // game has kept to it, and its rest wins sooner.
-pub fn quicker_win(known: KnownWin?, found: Announcement) -> KnownWin {
+pub fn quicker_win(known: KnownWin?, found: DatedWin) -> KnownWin {
   proved require if known?.rest is some(rest) {
     rest.win.position == found.win.position and rest.moves_played == found.moves_played
   }
@@ -59,10 +64,10 @@ pub fn KnownWin.follow(edit self, move: Move) {
   proved require if @rest is some(rest) { rest.win.position.allows(move) }
 
   rest = @rest else return
-  @rest = rest.win.after(move).map(win => Announcement { win, moves_played: rest.moves_played + 1 })
+  @rest = rest.win.after(move).map(win => DatedWin { win, moves_played: rest.moves_played + 1 })
 }
 
 // Returns what's left of the win, or else the whole of it if the game has ended or left the plan.
-pub fn KnownWin.to_show(self) -> Announcement {
+pub fn KnownWin.to_show(self) -> DatedWin {
   if @rest is some(rest) and not rest.win.position.is_over() { rest } else { @found }
 }

@@ -1,8 +1,8 @@
 // Shows a forced win, against the defenses that the player wants to try.
 import ./display
 import ./forced_win { Plan }
-import ./game { Announcement }
 import ./rules { Move }
+import ./known_win { DatedWin }
 
 fn ending_count(plan: Plan) -> Int {
   if plan.branches.is_empty() { return 1 }
@@ -12,22 +12,22 @@ fn ending_count(plan: Plan) -> Int {
 }
 
 // The loser plays `defenses` first, and then whatever holds out longest against the plan.
-pub fn show(announced: Announcement, defenses: [Move]) -> Text {
-  proved require not announced.win.position.is_over()
+pub fn show(dated: DatedWin, defenses: [Move]) -> Text {
+  proved require not dated.win.position.is_over()
 
   // Whatever the defense, the moves that it shows are allowed, and none comes after the move that
   // was named. The only result that it shows is the promised win.
   claim before display.numbered_move(shown_number, shown_from, shown_move) {
-    shown_from.allows(shown_move) and announced.moves_played < shown_number <= announced.deadline()
+    shown_from.allows(shown_move) and dated.moves_played < shown_number <= dated.deadline()
   }
 
-  claim before display.status(end) { end.winner() == announced.win.winner }
+  claim before display.status(end) { end.winner() == dated.win.winner }
 
   // They make one game, which starts from the win's own position.
   claim before display.numbered_move(shown_number, shown_from, _) {
     (display.numbered_move never called
-        and shown_number == announced.moves_played + 1
-        and shown_from == announced.win.position)
+        and shown_number == dated.moves_played + 1
+        and shown_from == dated.win.position)
       or (last display.numbered_move(last_number, last_from, last_move) returned _
         and shown_number == last_number + 1
         and last_from.allows(last_move)
@@ -36,20 +36,20 @@ pub fn show(announced: Announcement, defenses: [Move]) -> Text {
 
   // On the winner's turn, it starts with the plan's own move.
   claim before display.numbered_move(shown_number, shown_from, shown_move) {
-    if shown_number == announced.moves_played + 1 and shown_from.to_move == announced.win.winner {
-      shown_move == announced.win.next_move()
+    if shown_number == dated.moves_played + 1 and shown_from.to_move == dated.win.winner {
+      shown_move == dated.win.next_move()
     }
   }
 
-  var win = announced.win, number: Int = announced.moves_played, untried = defenses
+  var win = dated.win, number: Int = dated.moves_played, untried = defenses
   var text = display.board_before(number + 1, win.position)
-  text += "{win.winner.title} wins by move {announced.deadline()}. "
+  text += "{win.winner.title} wins by move {dated.deadline()}. "
   text += "The proof has {ending_count(win.plan).with_noun("line", "lines")} of play.\n"
 
   while not win.position.is_over() {
-    invariant win.winner == announced.win.winner
-    invariant announced.moves_played <= number <= announced.deadline() - win.plan.length
-    invariant number > announced.moves_played or win == announced.win
+    invariant win.winner == dated.win.winner
+    invariant dated.moves_played <= number <= dated.deadline() - win.plan.length
+    invariant number > dated.moves_played or win == dated.win
 
     position = win.position
     var move = win.next_move(), note = ""

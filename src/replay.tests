@@ -5,7 +5,7 @@ import ./proof_search
 fn lines_shown(defenses: [Move]) -> List<Text> {
   :forced(win) =
     proof_search.hunt(parse_position("1 2 / 17 18+4"), 1000).verdict else panic("no win")
-  text = show(Announcement { win, moves_played: 6 }, defenses)
+  text = show(DatedWin { win, moves_played: 6 }, defenses)
   rest =
     text.strip_prefix("Before move 7:\n\n{display.board(win.position)}\n") else panic("no board")
   rest.lines().map(line => copy line)

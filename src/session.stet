@@ -2,10 +2,9 @@
 import ./display
 import ./forced_win { can_force_win }
 import ./game {
-  Announcement, Game, Level, announcement_stays_true, can_be_delivered, has_same_moves,
-  is_dated_rightly,
+  Game, Level, announcement_stays_true, can_be_delivered, has_same_moves, is_dated_rightly,
 }
-import ./known_win { KnownWin, is_no_slower, quicker_win }
+import ./known_win { DatedWin, KnownWin, is_no_slower, quicker_win }
 import ./notation
 import ./openings
 import ./replay
@@ -369,7 +368,7 @@ fn Session.computer_turn(edit self) -> Text {
   name = position.to_move.title
   turn = @game.play_computer(@level)
   if turn.hunt?.verdict is some(:forced(win)) {
-    @known_win = quicker_win(@known_win, Announcement { win, moves_played })
+    @known_win = quicker_win(@known_win, DatedWin { win, moves_played })
   }
 
   if edit @known_win is some(known) { known.follow(turn.move) }
@@ -425,19 +424,19 @@ fn Session.hunt(edit self) -> Text {
   :forced(win) = report.verdict
     else return "The hunt for a forced win: {display.unknown_text(report.positions)}\n"
 
-  known = quicker_win(@known_win, Announcement { win, moves_played: @game.moves_played })
+  known = quicker_win(@known_win, DatedWin { win, moves_played: @game.moves_played })
   found = known.to_show()
   @known_win = known
   announced = @game.announcement else return found_text(found)
   found_text(found) + "{announcement_text(announced)}\n"
 }
 
-fn announcement_text(announced: Announcement) -> Text {
+fn announcement_text(announced: DatedWin) -> Text {
   name = announced.win.winner.title
   "{name} announces a forced win, by move {announced.deadline()} at the latest."
 }
 
-fn found_text(found: Announcement) -> Text {
+fn found_text(found: DatedWin) -> Text {
   "{found.win.winner.title} can force a win by move {found.deadline()}. Type \"proof\" to see how.\n"
 }
 
