@@ -21,12 +21,10 @@ pub type Game {
   pub readonly position: Position,
   pub readonly computer: Team?,  // This is none if two people are playing.
   pub readonly is_gentle: Bool,  // A gentle computer never captures twice running.
-  pub readonly moves_played: Size = 0,
   pub readonly announcement: DatedWin? = none,
   pub readonly rest_of_win: ForcedWin? = none,
   pub readonly record: List<PlayedMove> = [],
 }
-  claim @record.size == @moves_played
   claim has_both_teams(@position)
 
   // The record is one game of allowed moves, which leads to where the game stands.
@@ -41,9 +39,9 @@ pub type Game {
   // After an announcement, either the computer has won, or there's still time for it to.
   claim if @announcement is some(announced) {
     if @position.is_over() {
-      @position.winner() == @computer and @moves_played <= announced.deadline()
+      @position.winner() == @computer and @moves_played() <= announced.deadline()
     } else {
-      @moves_played < announced.deadline()
+      @moves_played() < announced.deadline()
     }
   }
 
@@ -52,13 +50,13 @@ pub type Game {
   claim if @announcement is some(announced) and @rest_of_win is some(rest) {
     rest.winner == @computer
       and rest.position == @position
-      and @moves_played + rest.plan.length <= announced.deadline()
+      and @moves_played() + rest.plan.length <= announced.deadline()
   }
 
   // The announcement was true before every move that has been played since, even for a computer
   // that had to stay gentle.
   claim if @announcement is some(announced) {
-    announced.moves_played <= @moves_played and every at in announced.moves_played..@record.size {
+    announced.moves_played <= @moves_played() and every at in announced.moves_played..@record.size {
       can_force_win(
         announced.win.winner,
         @record[at].position,
@@ -76,7 +74,7 @@ pub type Game {
   }
 
   claim if @is_gentle and @rest_of_win is some(rest) {
-    stays_gentle(rest.plan, rest.winner, @position, has_captured(self, @moves_played))
+    stays_gentle(rest.plan, rest.winner, @position, has_captured(self, @moves_played()))
   }
 
   claim every method { @is_gentle == old @is_gentle }
@@ -111,9 +109,9 @@ pub spec fn restraint_after(game: Game, moves: Int) -> Restraint {
 
 // Against a gentle computer, the player never loses two frogs within four moves of the game.
 pub proof fn player_has_time_to_recover(game: Game, player: Team, moves: Int) {
-  require game.is_gentle, game.computer == player.opponent(), 0 <= moves <= game.moves_played
+  require game.is_gentle, game.computer == player.opponent(), 0 <= moves <= game.moves_played()
 
-  claim every later in moves..=min(moves + 4, game.moves_played) {
+  claim every later in moves..=min(moves + 4, game.moves_played()) {
     position_after(game, later).frog_count(player)
       >= position_after(game, moves).frog_count(player) - 1
   }
@@ -130,36 +128,41 @@ proof fn only_a_capture_costs_a_frog(game: Game, player: Team, at: Int) {
   claim position_after(game, at + 1).frog_count(player)
     == position_after(game, at).frog_count(player)
       - if is_computers_capture(game, at) { 1 } else { 0 }
-  claim at >= game.moves_played
+  claim at >= game.moves_played()
     or position_after(game, at + 1).to_move != position_after(game, at).to_move
 }
 
 // Says that the game really stood at a win's position after the number of moves that it counts
 // from.
 pub spec fn is_dated_rightly(found: DatedWin, game: Game) -> Bool {
-  found.moves_played <= game.moves_played
+  found.moves_played <= game.moves_played()
     and position_after(game, found.moves_played) == found.win.position
 }
 
 // Says that a win can be forced from where the game stands now, by the move that it names.
 pub spec fn can_be_delivered(found: DatedWin, game: Game) -> Bool {
-  can_force_win(found.win.winner, game.position, found.deadline() - game.moves_played, unrestrained)
+  can_force_win(
+    found.win.winner,
+    game.position,
+    found.deadline() - game.moves_played(),
+    unrestrained,
+  )
 }
 
 pub proof fn announcement_stays_true(game: Game) {
-  spec restraint = restraint_after(game, game.moves_played)
+  spec restraint = restraint_after(game, game.moves_played())
   claim if game.announcement is some(announced) {
     can_be_delivered(announced, game)
       and can_force_win(
         announced.win.winner,
         game.position,
-        announced.deadline() - game.moves_played,
+        announced.deadline() - game.moves_played(),
         restraint,
       )
   }
 
   if game.announcement is some(announced) and game.rest_of_win is some(rest) {
-    moves = announced.deadline() - game.moves_played
+    moves = announced.deadline() - game.moves_played()
     winning_plan_forces_win(rest.plan, rest.winner, game.position, moves, unrestrained)
     winning_plan_forces_win(rest.plan, rest.winner, game.position, moves, restraint)
   }
@@ -169,11 +172,13 @@ pub fn Game.new(position: Position, computer: Team?, is_gentle: Bool = false) ->
   proved require not position.is_over()
 
   claim result.position == position and result.computer == computer
-  claim result.moves_played == 0 and result.announcement is none
+  claim result.record.is_empty() and result.announcement is none
   claim result.is_gentle == is_gentle
 
   Game { position, computer, is_gentle }
 }
+
+pub fn Game.moves_played(self) -> Size { @record.size }
 
 pub fn Game.is_computers_turn(self) -> Bool {
   not @position.is_over() and @computer == @position.to_move
@@ -181,7 +186,7 @@ pub fn Game.is_computers_turn(self) -> Bool {
 
 // Returns what held the computer back after this many moves, by its own last move until then.
 pub fn Game.restraint(self, moves: Size) -> Restraint {
-  require moves <= @moves_played
+  require moves <= @moves_played()
 
   claim result == restraint_after(self, moves)
 
@@ -213,7 +218,7 @@ pub fn Game.hunt(edit self, level: Level) -> Report {
   claim has_same_moves(old self, self)
   claim if result.verdict is :forced(win) { win.position == @position }
   claim if result.verdict is :forced(win) and win.winner == @computer {
-    @announcement == DatedWin { win, moves_played: @moves_played } and @rest_of_win == win
+    @announcement == DatedWin { win, moves_played: @moves_played() } and @rest_of_win == win
   } else {
     self == old self
   }
@@ -221,16 +226,16 @@ pub fn Game.hunt(edit self, level: Level) -> Report {
   // It only says unknown once the budget is spent, or if a gentle computer has no gentle win.
   claim if result.verdict is :unknown and result.positions < level.budget {
     @is_gentle and @computer is some(team) and every moves: Int {
-      not can_force_win(team, @position, moves, restraint_after(self, @moves_played))
+      not can_force_win(team, @position, moves, restraint_after(self, @moves_played()))
     }
   }
 
   // It holds back nothing that the search found.
   claim last proof_search.hunt returned found and result == found
 
-  report = proof_search.hunt(@position, level.budget, @restraint(@moves_played))
+  report = proof_search.hunt(@position, level.budget, @restraint(@moves_played()))
   if report.verdict is :forced(win) and win.winner == @computer {
-    @announcement = DatedWin { win, moves_played: @moves_played }
+    @announcement = DatedWin { win, moves_played: @moves_played() }
     @rest_of_win = win
   }
 
@@ -239,7 +244,6 @@ pub fn Game.hunt(edit self, level: Level) -> Report {
 
 pub spec fn has_same_moves(earlier: Game, later: Game) -> Bool {
   later.position == earlier.position
-    and later.moves_played == earlier.moves_played
     and later.record == earlier.record
     and later.computer == earlier.computer
 }
@@ -260,7 +264,7 @@ pub fn Game.play_computer(edit self, level: Level) -> ComputerTurn {
   claim if result.hunt?.verdict is some(:forced(win)) { win.position == old @position }
   claim if result.hunt is some(report) {
     if report.verdict is :forced(win) and win.winner == @computer {
-      @announcement == DatedWin { win, moves_played: old @moves_played }
+      @announcement == DatedWin { win, moves_played: old @moves_played() }
     } else {
       @announcement is none
     }
@@ -275,7 +279,7 @@ pub fn Game.play_computer(edit self, level: Level) -> ComputerTurn {
 
   // The lookahead is denied its captures only when a gentle computer has just made one.
   claim before lookahead.best_move(_, _, may_capture) {
-    may_capture == not (old @is_gentle and has_captured(old self, old @moves_played))
+    may_capture == not (old @is_gentle and has_captured(old self, old @moves_played()))
   }
 
   hunt: Report? = if @announcement is none { @hunt(level) } else { none }
@@ -285,7 +289,7 @@ pub fn Game.play_computer(edit self, level: Level) -> ComputerTurn {
     lookahead.best_move(
       @position,
       level.depth,
-      may_capture: @restraint(@moves_played).may_capture(@position),
+      may_capture: @restraint(@moves_played()).may_capture(@position),
     )
   }
 
@@ -296,7 +300,6 @@ pub fn Game.play_computer(edit self, level: Level) -> ComputerTurn {
 pub spec fn is_one_move_on(earlier: Game, move: Move, later: Game) -> Bool {
   earlier.position.allows(move)
     and later.position == earlier.position.after(move)
-    and later.moves_played == earlier.moves_played + 1
     and later.record == earlier.record + [PlayedMove { position: earlier.position, move }]
     and later.computer == earlier.computer
 }
@@ -304,7 +307,7 @@ pub spec fn is_one_move_on(earlier: Game, move: Move, later: Game) -> Bool {
 fn Game.advance(edit self, move: Move) {
   proved require @position.allows(move)
   proved require if @rest_of_win is some(rest) and @is_computers_turn() { move == rest.next_move() }
-  proved require if @is_gentle and @is_computers_turn() and has_captured(self, @moves_played) {
+  proved require if @is_gentle and @is_computers_turn() and has_captured(self, @moves_played()) {
     not @position.is_capture(move)
   }
 
@@ -315,5 +318,4 @@ fn Game.advance(edit self, move: Move) {
   if @rest_of_win is some(rest) { @rest_of_win = rest.after(move) }
   @record.push(PlayedMove { position: @position, move })
   @position = @position.after(move)
-  @moves_played += 1
 }

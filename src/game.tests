@@ -23,7 +23,7 @@ fn has_captured_twice(game: Game) -> Bool {
 fn play_every_defense(game: Game, deadline: Int) -> Int {
   if game.position.is_over() {
     expect model.winner_within(game.position, 0) == game.computer
-    expect game.moves_played <= deadline
+    expect game.moves_played() <= deadline
     expect not (game.is_gentle and has_captured_twice(game))
     return 1
   }
@@ -75,13 +75,13 @@ test "so is one that a hunt finds on the defender's turn" {
 test "the computer announces nothing when its search is unfinished" {
   var game = Game(parse_position("1 5 8 16 / 3 7 10 18"), :green)
   expect game.play_computer(:tadpole).hunt?.verdict is some(:unknown)
-  expect game.announcement is none and game.moves_played == 1
+  expect game.announcement is none and game.moves_played() == 1
 }
 
 test "the computer announces nothing when the forced win is its opponent's" {
   var game = Game(parse_position("1 2 / 17 18+4"), :green)
   expect game.play_computer(:frog).hunt?.verdict is some(:forced(win)) and win.winner == :red
-  expect game.announcement is none and game.moves_played == 1
+  expect game.announcement is none and game.moves_played() == 1
 }
 
 test "the record has both teams' moves, with the positions that they were played from" {

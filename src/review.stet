@@ -14,7 +14,7 @@ fn verdict_text(verdict: Verdict) -> Text {
 
 // A gentle computer's captures weren't open to it just after it had made one.
 fn open_vaults(game: Game, number: Int) -> List<Move> {
-  require 1 <= number <= game.moves_played
+  require 1 <= number <= game.moves_played()
 
   game.restraint(number - 1).moves(game.record[number - 1].position)
 }
@@ -50,7 +50,7 @@ pub fn whole_game(game: Game) -> Text {
 
 // Lists every vault that was open at a move, with its verdict.
 pub fn one_move(game: Game, number: Int) -> Text {
-  require 1 <= number <= game.moves_played
+  require 1 <= number <= game.moves_played()
 
   played = game.record[number - 1]
   var text = display.board_before(number, played.position)

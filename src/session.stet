@@ -70,13 +70,13 @@ pub type Session {
   claim every earlier in @history { is_earlier_in(earlier.game, @game) }
   claim every later in 0..@history.size {
     every at in 0..later {
-      @history[at].game.moves_played < @history[later].game.moves_played
+      @history[at].game.moves_played() < @history[later].game.moves_played()
     }
   }
 
   claim every at, played in @game.record {
     played.position.to_move == @game.computer
-      or any earlier in @history { earlier.game.moves_played == at }
+      or any earlier in @history { earlier.game.moves_played() == at }
   }
 
   // No command changes the computer's level, its team or whether it's gentle.
@@ -94,7 +94,7 @@ spec fn has_right_proof(game: Game, known: KnownWin?) -> Bool {
     is_dated_rightly(found, game) and not found.win.position.is_over()
   })
     and (if known?.rest is some(rest) {
-      rest.win.position == game.position and rest.moves_played == game.moves_played
+      rest.win.position == game.position and rest.moves_played == game.moves_played()
     })
     and (game.announcement is none
       or (known?.found == game.announcement and known?.rest?.win == game.rest_of_win))
@@ -108,9 +108,9 @@ spec fn is_kept(game: Game, known: KnownWin?) -> Bool {
 }
 
 spec fn is_earlier_in(earlier: Game, game: Game) -> Bool {
-  earlier.moves_played < game.record.size
+  earlier.moves_played() < game.record.size
     and earlier.record.is_prefix_of(game.record)
-    and earlier.position == game.record[earlier.moves_played].position
+    and earlier.position == game.record[earlier.moves_played()].position
 }
 
 // The computer owes no move, so either the game is over or a person can play.
@@ -233,11 +233,11 @@ fn Session.undo(edit self) -> Text {
 // Reads the number of a move that has been played.
 fn Session.move_number(self, word: Str) -> Int? {
   number = try word.to_int()
-  if 1 <= number <= @game.moves_played { number } else { none }
+  if 1 <= number <= @game.moves_played() { number } else { none }
 }
 
 fn Session.numbering_text(self) -> Text {
-  "The moves are numbered from 1 to {@game.moves_played}.\n"
+  "The moves are numbered from 1 to {@game.moves_played()}.\n"
 }
 
 fn Session.review(self, word: Str?) -> Text {
@@ -254,7 +254,7 @@ fn Session.retry(edit self, word: Str) -> Text {
       and (old @game).record.get(number - 1) is some(played)
       and played.position.to_move != @game.computer {
     is_rewound(old self, self)
-      and @game.moves_played == number - 1
+      and @game.moves_played() == number - 1
       and @game.position == played.position
       and result == @view()
   } else {
@@ -268,10 +268,10 @@ fn Session.retry(edit self, word: Str) -> Text {
   }
 
   var reply = ""
-  while @game.moves_played >= number {
+  while @game.moves_played() >= number {
     invariant self == old self or (is_rewound(old self, self) and reply == @view())
-    invariant @game.moves_played >= number - 1 and @game.record.is_prefix_of((old @game).record)
-    decreases @game.moves_played
+    invariant @game.moves_played() >= number - 1 and @game.record.is_prefix_of((old @game).record)
+    decreases @game.moves_played()
 
     reply = @undo()
   }
@@ -327,7 +327,7 @@ fn Session.play(edit self, move: Move) -> Text {
   if edit @known_win is some(known) { known.follow(move) }
   @history.push(snapshot)
 
-  var reply = "{display.numbered_move(@game.moves_played, position, move)}\n"
+  var reply = "{display.numbered_move(@game.moves_played(), position, move)}\n"
   if @game.is_computers_turn() { reply += @computer_turn() }
   reply += @view()
   if @game.position.is_over() {
@@ -357,14 +357,14 @@ fn Session.computer_turn(edit self) -> Text {
           and can_force_win(
             team.opponent(),
             old @game.position,
-            found.deadline() - old @game.moves_played,
+            found.deadline() - old @game.moves_played(),
             unrestrained,
           ))
     }
   }
 
   position = @game.position
-  moves_played = @game.moves_played
+  moves_played = @game.moves_played()
   name = position.to_move.title
   turn = @game.play_computer(@level)
   if turn.hunt?.verdict is some(:forced(win)) {
@@ -373,7 +373,7 @@ fn Session.computer_turn(edit self) -> Text {
 
   if edit @known_win is some(known) { known.follow(turn.move) }
 
-  played = "{display.numbered_move(@game.moves_played, position, turn.move)}\n"
+  played = "{display.numbered_move(@game.moves_played(), position, turn.move)}\n"
   report = turn.hunt else return played
   remark = if @game.announcement is some(announced) {
     announcement_text(announced)
@@ -424,7 +424,7 @@ fn Session.hunt(edit self) -> Text {
   :forced(win) = report.verdict
     else return "The hunt for a forced win: {display.unknown_text(report.positions)}\n"
 
-  known = quicker_win(@known_win, DatedWin { win, moves_played: @game.moves_played })
+  known = quicker_win(@known_win, DatedWin { win, moves_played: @game.moves_played() })
   found = known.to_show()
   @known_win = known
   announced = @game.announcement else return found_text(found)
@@ -446,7 +446,7 @@ fn Session.show_proof(self, arguments: Str) -> Text {
     if @known_win?.rest is some(rest) and not @game.position.is_over() {
       shown == rest
         and shown.win.position == @game.position
-        and shown.moves_played == @game.moves_played
+        and shown.moves_played == @game.moves_played()
     } else {
       @known_win?.found == shown
     }

@@ -23,7 +23,7 @@ test "a refused move or a stray line is explained, and costs no turn" {
   expect session.say("1 1") == ["There's no other frog on 1 to vault over."]
   expect session.say(each("1 19", "ribbit", "quit now")) == [hint]
   expect session.say("  ").is_empty()
-  expect session.game.moves_played == 0
+  expect session.game.moves_played() == 0
 }
 
 test "moves, board, rules and help print what they say, and change nothing" {
@@ -98,7 +98,7 @@ test "the computer announces a win, delivers it, and shows it afterward" {
     defenses.push(typed)
   }
 
-  expect session.game.position.winner() == :green and session.game.moves_played <= 7
+  expect session.game.position.winner() == :green and session.game.moves_played() <= 7
   expect said.last_items(2)
     == ["Type \"proof\" to see why it was forced.", "Type \"review\" to see where the game turned."]
   expect session.say("proof")[8].starts_with("  7. Green: ")
@@ -119,7 +119,7 @@ test "a hunt finds a win for either team, and moves no frog" {
   ]
   expect session.say("proof")[1] == "Red wins by move 2. The proof has 6 lines of play."
   expect session.say("proof 1 2 3")[0].starts_with("Put commas between")
-  expect session.game.position == session.first_position and session.game.moves_played == 0
+  expect session.game.position == session.first_position and session.game.moves_played() == 0
 
   session = against_red("1 2 / 4 7")
   expect session.say("hunt") == ["Green can force a win by move 1. Type \"proof\" to see how."]
@@ -381,7 +381,7 @@ test "undo takes back one move at a time, whatever was asked in between" {
     _ = session.say(move)
   }
 
-  expect session.game.moves_played == 4
+  expect session.game.moves_played() == 4
   while earlier.pop() is some(expected) {
     _ = session.say("undo")
     expect session == expected
@@ -423,7 +423,7 @@ test "a retry does and prints what enough undos would, for any move that a perso
   _ = session.greet()
   var numbers = List<Int>()
   while session.game.position.moves().last() is some(move) {
-    numbers.push(session.game.moves_played + 1)
+    numbers.push(session.game.moves_played() + 1)
     _ = session.say(as_typed(move))
 
     var undone = copy session
@@ -629,8 +629,8 @@ test "whatever is typed, the replies are whole lines and the turn comes back" (
       :proof(defenses) => "proof {defenses.map(as_typed).join(",")}"
       :undo => "undo"
       :review(none) => "review"
-      :review(some(number)) => "review {number % (session.game.moves_played + 2)}"
-      :retry(number) => "retry {number % (session.game.moves_played + 2)}"
+      :review(some(number)) => "review {number % (session.game.moves_played() + 2)}"
+      :retry(number) => "retry {number % (session.game.moves_played() + 2)}"
       :new => "new"
       :noise(text) => "?{text}"
     }

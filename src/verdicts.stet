@@ -160,7 +160,7 @@ fn look_ahead(position: Position, restraint: Restraint, number: Int, vault: Move
 // An announcement says nothing of the vaults that the computer passed over, or of those that the
 // player had before it was made.
 fn by_announcement(game: Game, number: Int, vault: Move) -> Verdict {
-  proved require 1 <= number <= game.moves_played
+  proved require 1 <= number <= game.moves_played()
   proved require restraint_after(game, number - 1).allows(game.record[number - 1].position, vault)
 
   spec position = game.record[number - 1].position
@@ -178,7 +178,7 @@ fn by_announcement(game: Game, number: Int, vault: Move) -> Verdict {
 
 // Judges one of the vaults that were open at move `number`.
 pub fn judge(game: Game, number: Int, vault: Move) -> Verdict {
-  require 1 <= number <= game.moves_played
+  require 1 <= number <= game.moves_played()
   require game.restraint(number - 1).allows(game.record[number - 1].position, vault)
 
   // The verdict is about the opponent that was really played, gentle or not.
