@@ -1,6 +1,6 @@
-// A game in progress, and the computer's promise to win it.
+// A game in progress, with the forced win that has been found in it and the computer's promise.
 import ./forced_win { ForcedWin, can_force_win, stays_gentle, winning_plan_forces_win }
-import ./known_win { DatedWin }
+import ./known_win { DatedWin, KnownWin, is_no_slower, quicker_win }
 import ./lookahead
 import ./proof_search { Report }
 import ./restraint { Restraint, unrestrained }
@@ -21,9 +21,8 @@ pub type Game {
   pub readonly position: Position,
   pub readonly computer: Team?,  // This is none if two people are playing.
   pub readonly is_gentle: Bool,  // A gentle computer never captures twice running.
-  pub readonly announcement: DatedWin? = none,
-  pub readonly rest_of_win: ForcedWin? = none,
   pub readonly record: List<PlayedMove> = [],
+  pub readonly known_win: KnownWin? = none,  // This may be either team's.
 }
   claim has_both_teams(@position)
 
@@ -33,11 +32,18 @@ pub type Game {
       and played.position.after(played.move) == position_after(self, at + 1)
   }
 
-  // The computer only announces its own wins.
-  claim if @announcement is some(announced) { announced.win.winner == @computer }
+  // The known win comes from this game, and counts its moves as the game did. What's left of it
+  // starts where the game stands.
+  claim if @known_win?.found is some(found) {
+    is_dated_rightly(found, self) and not found.win.position.is_over()
+  }
+
+  claim if @known_win?.rest is some(rest) {
+    rest.win.position == @position and rest.moves_played == @moves_played()
+  }
 
   // After an announcement, either the computer has won, or there's still time for it to.
-  claim if @announcement is some(announced) {
+  claim if @announcement() is some(announced) {
     if @position.is_over() {
       @position.winner() == @computer and @moves_played() <= announced.deadline()
     } else {
@@ -46,16 +52,13 @@ pub type Game {
   }
 
   // That holds because it always has a plan that fits the time that's left.
-  claim (@announcement is none) == (@rest_of_win is none)
-  claim if @announcement is some(announced) and @rest_of_win is some(rest) {
-    rest.winner == @computer
-      and rest.position == @position
-      and @moves_played() + rest.plan.length <= announced.deadline()
+  claim if @announcement() is some(announced) {
+    @known_win?.rest is some(rest) and is_no_slower(rest, announced)
   }
 
   // The announcement was true before every move that has been played since, even for a computer
   // that had to stay gentle.
-  claim if @announcement is some(announced) {
+  claim if @announcement() is some(announced) {
     announced.moves_played <= @moves_played() and every at in announced.moves_played..@record.size {
       can_force_win(
         announced.win.winner,
@@ -73,7 +76,7 @@ pub type Game {
     }
   }
 
-  claim if @is_gentle and @rest_of_win is some(rest) {
+  claim if @is_gentle and @rest_of_announcement() is some(rest) {
     stays_gentle(rest.plan, rest.winner, @position, has_captured(self, @moves_played()))
   }
 
@@ -81,7 +84,7 @@ pub type Game {
 
   // An announcement is never withdrawn or changed.
   claim every method {
-    old @announcement is none or @announcement == old @announcement
+    old @announcement() is none or @announcement() == old @announcement()
   }
 
 // Returns where the game stood after this many moves.
@@ -134,7 +137,7 @@ proof fn only_a_capture_costs_a_frog(game: Game, player: Team, at: Int) {
 
 // Says that the game really stood at a win's position after the number of moves that it counts
 // from.
-pub spec fn is_dated_rightly(found: DatedWin, game: Game) -> Bool {
+spec fn is_dated_rightly(found: DatedWin, game: Game) -> Bool {
   found.moves_played <= game.moves_played()
     and position_after(game, found.moves_played) == found.win.position
 }
@@ -149,9 +152,16 @@ pub spec fn can_be_delivered(found: DatedWin, game: Game) -> Bool {
   )
 }
 
+// Says that the game is still on a plan for the same team, which wins no later than the last did.
+pub spec fn is_on_course(earlier: Game, later: Game) -> Bool {
+  if earlier.known_win?.rest is some(was) {
+    later.known_win?.rest is some(rest) and is_no_slower(rest, was)
+  }
+}
+
 pub proof fn announcement_stays_true(game: Game) {
   spec restraint = restraint_after(game, game.moves_played())
-  claim if game.announcement is some(announced) {
+  claim if game.announcement() is some(announced) {
     can_be_delivered(announced, game)
       and can_force_win(
         announced.win.winner,
@@ -161,7 +171,7 @@ pub proof fn announcement_stays_true(game: Game) {
       )
   }
 
-  if game.announcement is some(announced) and game.rest_of_win is some(rest) {
+  if game.announcement() is some(announced) and game.rest_of_announcement() is some(rest) {
     moves = announced.deadline() - game.moves_played()
     winning_plan_forces_win(rest.plan, rest.winner, game.position, moves, unrestrained)
     winning_plan_forces_win(rest.plan, rest.winner, game.position, moves, restraint)
@@ -172,13 +182,31 @@ pub fn Game.new(position: Position, computer: Team?, is_gentle: Bool = false) ->
   proved require not position.is_over()
 
   claim result.position == position and result.computer == computer
-  claim result.record.is_empty() and result.announcement is none
+  claim result.record.is_empty() and result.known_win is none
   claim result.is_gentle == is_gentle
 
   Game { position, computer, is_gentle }
 }
 
 pub fn Game.moves_played(self) -> Size { @record.size }
+
+// Returns the win that the computer has announced, as it was found.
+pub fn Game.announcement(self) -> read DatedWin? {
+  // The computer only announces its own wins, and none of those is known without binding it.
+  claim if @known_win?.found is some(found) and found.win.winner == @computer {
+    result == found
+  } else {
+    result is none
+  }
+
+  known = try @known_win
+  if known.found.win.winner == @computer { known.found } else { none }
+}
+
+// Returns what's left of the announced win, which the computer has to play.
+fn Game.rest_of_announcement(self) -> read ForcedWin? {
+  if @announcement() is none { none } else { @known_win?.rest?.win }
+}
 
 pub fn Game.is_computers_turn(self) -> Bool {
   not @position.is_over() and @computer == @position.to_move
@@ -213,12 +241,18 @@ pub fn Game.play(edit self, move: Move) {
 // announces that win, and follows its plan from then on. A gentle computer's wins only count if
 // they never capture twice running.
 pub fn Game.hunt(edit self, level: Level) -> Report {
-  proved require @announcement is none and not @position.is_over()
+  proved require @announcement() is none and not @position.is_over()
 
   claim has_same_moves(old self, self)
-  claim if result.verdict is :forced(win) { win.position == @position }
-  claim if result.verdict is :forced(win) and win.winner == @computer {
-    @announcement == DatedWin { win, moves_played: @moves_played() } and @rest_of_win == win
+  claim is_on_course(old self, self)
+  claim if result.verdict is :forced(win) {
+    found = DatedWin { win, moves_played: @moves_played() }
+    knows_of_win(self, win, old self)
+      and if win.winner == @computer {
+        @announcement() == found and @known_win?.rest == found
+      } else {
+        @announcement() is none
+      }
   } else {
     self == old self
   }
@@ -234,12 +268,20 @@ pub fn Game.hunt(edit self, level: Level) -> Report {
   claim last proof_search.hunt returned found and result == found
 
   report = proof_search.hunt(@position, level.budget, @restraint(@moves_played()))
-  if report.verdict is :forced(win) and win.winner == @computer {
-    @announcement = DatedWin { win, moves_played: @moves_played() }
-    @rest_of_win = win
+  if report.verdict is :forced(win) {
+    @known_win = quicker_win(@known_win, DatedWin { win, moves_played: @moves_played() })
   }
 
   report
+}
+
+// Says that `win` was found where `searched` stands, and that the game's known win names a move by
+// which its team could force a win from there.
+spec fn knows_of_win(game: Game, win: ForcedWin, searched: Game) -> Bool {
+  win.position == searched.position
+    and game.known_win?.found is some(found)
+    and found.win.winner == win.winner
+    and can_be_delivered(found, searched)
 }
 
 pub spec fn has_same_moves(earlier: Game, later: Game) -> Bool {
@@ -256,25 +298,27 @@ pub fn Game.play_computer(edit self, level: Level) -> ComputerTurn {
 
   claim is_one_move_on(old self, result.move, self)
   claim not @is_computers_turn()
+  claim is_on_course(old self, self)
   claim terminates
   claim never panics except ["deep recursion"]
 
   // It hunts until it has announced a win, and announces just the wins that it finds for itself.
-  claim (result.hunt is none) == (old @announcement is not none)
-  claim if result.hunt?.verdict is some(:forced(win)) { win.position == old @position }
+  claim (result.hunt is none) == (old @announcement() is not none)
+  claim if result.hunt?.verdict is some(:forced(win)) { knows_of_win(self, win, old self) }
   claim if result.hunt is some(report) {
     if report.verdict is :forced(win) and win.winner == @computer {
-      @announcement == DatedWin { win, moves_played: old @moves_played() }
+      @announcement() == DatedWin { win, moves_played: old @moves_played() }
     } else {
-      @announcement is none
+      @announcement() is none
     }
   }
 
   // Once it has announced a win, it plays that plan's move.
-  claim if old @rest_of_win is some(rest) {
-    result.move == rest.next_move() and @rest_of_win == rest.after(result.move)
-  } else if @announcement is some(announced) {
-    result.move == announced.win.next_move() and @rest_of_win == announced.win.after(result.move)
+  claim if old @rest_of_announcement() is some(rest) {
+    result.move == rest.next_move() and @rest_of_announcement() == rest.after(result.move)
+  } else if @announcement() is some(announced) {
+    result.move == announced.win.next_move()
+      and @rest_of_announcement() == announced.win.after(result.move)
   }
 
   // The lookahead is denied its captures only when a gentle computer has just made one.
@@ -282,8 +326,8 @@ pub fn Game.play_computer(edit self, level: Level) -> ComputerTurn {
     may_capture == not (old @is_gentle and has_captured(old self, old @moves_played()))
   }
 
-  hunt: Report? = if @announcement is none { @hunt(level) } else { none }
-  move = if @rest_of_win is some(rest) {
+  hunt: Report? = if @announcement() is none { @hunt(level) } else { none }
+  move = if @rest_of_announcement() is some(rest) {
     rest.next_move()
   } else {
     lookahead.best_move(
@@ -306,16 +350,20 @@ pub spec fn is_one_move_on(earlier: Game, move: Move, later: Game) -> Bool {
 
 fn Game.advance(edit self, move: Move) {
   proved require @position.allows(move)
-  proved require if @rest_of_win is some(rest) and @is_computers_turn() { move == rest.next_move() }
+  proved require if @rest_of_announcement() is some(rest) and @is_computers_turn() {
+    move == rest.next_move()
+  }
+
   proved require if @is_gentle and @is_computers_turn() and has_captured(self, @moves_played()) {
     not @position.is_capture(move)
   }
 
   claim is_one_move_on(old self, move, self)
-  claim if old @rest_of_win is some(rest) { @rest_of_win == rest.after(move) }
+  claim @known_win?.found == old @known_win?.found
+  claim if old @known_win?.rest is some(rest) { @known_win?.rest?.win == rest.win.after(move) }
 
   proof announcement_stays_true(self)
-  if @rest_of_win is some(rest) { @rest_of_win = rest.after(move) }
+  if edit @known_win is some(known) { known.follow(move) }
   @record.push(PlayedMove { position: @position, move })
   @position = @position.after(move)
 }

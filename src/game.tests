@@ -49,7 +49,7 @@ test "an announced win is delivered on time against every defense" {
     position = model.random_position(seed, quiet_moves: 3)
     var game = Game(position, position.to_move)
     _ = game.play_computer(:frog)
-    announced = game.announcement else continue
+    announced = game.announcement() else continue
     games += play_every_defense(game, announced.deadline())
     longest = max(longest, announced.deadline())
   }
@@ -64,7 +64,7 @@ test "so is one that a hunt finds on the defender's turn" {
     position = model.random_position(seed, quiet_moves: 3)
     var game = Game(position, position.to_move.opponent())
     _ = game.hunt(:frog)
-    announced = game.announcement else continue
+    announced = game.announcement() else continue
     games += play_every_defense(game, announced.deadline())
     longest = max(longest, announced.deadline())
   }
@@ -75,13 +75,13 @@ test "so is one that a hunt finds on the defender's turn" {
 test "the computer announces nothing when its search is unfinished" {
   var game = Game(parse_position("1 5 8 16 / 3 7 10 18"), :green)
   expect game.play_computer(:tadpole).hunt?.verdict is some(:unknown)
-  expect game.announcement is none and game.moves_played() == 1
+  expect game.announcement() is none and game.moves_played() == 1
 }
 
 test "the computer announces nothing when the forced win is its opponent's" {
   var game = Game(parse_position("1 2 / 17 18+4"), :green)
   expect game.play_computer(:frog).hunt?.verdict is some(:forced(win)) and win.winner == :red
-  expect game.announcement is none and game.moves_played() == 1
+  expect game.announcement() is none and game.moves_played() == 1
 }
 
 test "the record has both teams' moves, with the positions that they were played from" {
@@ -119,7 +119,7 @@ test "a gentle computer delivers what it announces against every defense, and st
     computer = if is_own_turn { position.to_move } else { position.to_move.opponent() }
     var game = Game(position, computer, is_gentle: true)
     if is_own_turn { _ = game.play_computer(:frog) } else { _ = game.hunt(:frog) }
-    announced = game.announcement else continue
+    announced = game.announcement() else continue
     games += play_every_defense(game, announced.deadline())
     longest = max(longest, announced.deadline())
   }
@@ -134,7 +134,7 @@ test "a gentle computer doesn't claim a win that needs two captures running" {
 
   var game = Game(start, :green, is_gentle: true)
   turn = game.play_computer(:frog)
-  expect turn.hunt?.verdict is some(:unknown) and game.announcement is none
+  expect turn.hunt?.verdict is some(:unknown) and game.announcement() is none
   expect turn.move == lookahead.best_move(start, 3)
 }
 
@@ -160,11 +160,11 @@ test "with budget to spare, a gentle computer announces the quickest gentle win 
     expect report.positions >= first.positions
     if report.positions >= Level.frog.budget { continue }
     for moves in 1..=5 {
-      expect (game.announcement is some(announced) and announced.win.plan.length <= moves)
+      expect (game.announcement() is some(announced) and announced.win.plan.length <= moves)
         == (model.winner_within(game.position, moves, computer, manner) == computer)
     }
 
-    if report != first and game.announcement is not none { past_rough_plans += 1 }
+    if report != first and game.announcement() is not none { past_rough_plans += 1 }
   }
 
   expect past_rough_plans >= 3
@@ -191,7 +191,7 @@ test "a gentle computer plays as any other does, except where that would capture
 
       position = game.position
       turn = game.play_computer(level)
-      if game.announcement is none {
+      if game.announcement() is none {
         expect turn.move == lookahead.best_move(position, level.depth, not has_captured)
         if turn.move != lookahead.best_move(position, level.depth) { held_back += 1 }
       } else if turn.hunt is some(report) {

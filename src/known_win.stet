@@ -1,4 +1,4 @@
-// Follows a forced win through the game, so that `proof` can start from the board as it stands.
+// Follows a forced win through the game, for the computer to play and for `proof` to show.
 import ./forced_win { ForcedWin, can_force_win, only_one_can_force_win, winning_plan_forces_win }
 import ./restraint { unrestrained }
 import ./rules { Move }
@@ -59,7 +59,7 @@ pub fn quicker_win(known: KnownWin?, found: DatedWin) -> KnownWin {
   KnownWin(found)
 }
 
-// Call this for every move of the game, by either team.
+// Steps the rest of the win past a move by either team.
 pub fn KnownWin.follow(edit self, move: Move) {
   proved require if @rest is some(rest) { rest.win.position.allows(move) }
 

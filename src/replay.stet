@@ -1,8 +1,8 @@
 // Shows a forced win, against the defenses that the player wants to try.
 import ./display
 import ./forced_win { Plan }
-import ./rules { Move }
 import ./known_win { DatedWin }
+import ./rules { Move }
 
 fn ending_count(plan: Plan) -> Int {
   if plan.branches.is_empty() { return 1 }

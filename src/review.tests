@@ -352,7 +352,7 @@ test "a gentle game's review lists the vaults that were open, and judges them as
         line = listed[open].trim_suffix("  <- played")
         start = "  {display.move_text(position, vault)}  ("
         open += 1
-        if verdict is none and game.announcement is some(announced) {
+        if verdict is none and game.announcement() is some(announced) {
           side = if is_computers { "wins" } else { "loses" }
           if line == "{start}{side} by move {announced.deadline()})" { continue }
         }

@@ -2,9 +2,9 @@
 import ./display
 import ./forced_win { can_force_win }
 import ./game {
-  Game, Level, announcement_stays_true, can_be_delivered, has_same_moves, is_dated_rightly,
+  Game, Level, announcement_stays_true, can_be_delivered, has_same_moves, is_on_course,
 }
-import ./known_win { DatedWin, KnownWin, is_no_slower, quicker_win }
+import ./known_win { DatedWin }
 import ./notation
 import ./openings
 import ./replay
@@ -43,69 +43,37 @@ const commands_text = """
 const hint = "Type a vault as two meridians, your frog's and then its partner's, or type \"help\"."
 const nothing_to_undo = "There's no move of yours to take back."
 
-// How things stood before one of the player's moves.
-type Snapshot { game: Game, known_win: KnownWin? }
-
 pub type Session {
   first_position: Position,
   game: Game,
   level: Level,
-  known_win: KnownWin? = none,  // This may be either team's.
-  history: List<Snapshot> = [],
+  history: List<Game> = [],  // The game as it stood before each move that a person made.
 }
   claim not @first_position.is_over()
-  claim has_right_proof(@game, @known_win)
-  claim every earlier in @history { has_right_proof(earlier.game, earlier.known_win) }
-
-  // The player is never shown a win for the computer that the game doesn't hold it to.
-  claim is_kept(@game, @known_win)
-  claim every earlier in @history { is_kept(earlier.game, earlier.known_win) }
 
   // Undo never goes back to the computer's turn, or changes its team.
   claim every earlier in @history {
-    not earlier.game.is_computers_turn() and earlier.game.computer == @game.computer
+    not earlier.is_computers_turn() and earlier.computer == @game.computer
   }
 
   // Undo goes back through this game in order, and stops before each move that a person made.
-  claim every earlier in @history { is_earlier_in(earlier.game, @game) }
+  claim every earlier in @history { is_earlier_in(earlier, @game) }
   claim every later in 0..@history.size {
-    every at in 0..later {
-      @history[at].game.moves_played() < @history[later].game.moves_played()
-    }
+    every at in 0..later { @history[at].moves_played() < @history[later].moves_played() }
   }
 
   claim every at, played in @game.record {
     played.position.to_move == @game.computer
-      or any earlier in @history { earlier.game.moves_played() == at }
+      or any earlier in @history { earlier.moves_played() == at }
   }
 
   // No command changes the computer's level, its team or whether it's gentle.
-  claim every earlier in @history { earlier.game.is_gentle == @game.is_gentle }
+  claim every earlier in @history { earlier.is_gentle == @game.is_gentle }
   claim every method {
     @level == old @level
       and @game.computer == old @game.computer
       and @game.is_gentle == old @game.is_gentle
   }
-
-// The win that `proof` shows comes from this game, and counts its moves as the game did. Once the
-// computer has announced a win, it's that one. What's left of it starts where the game stands.
-spec fn has_right_proof(game: Game, known: KnownWin?) -> Bool {
-  (if known?.found is some(found) {
-    is_dated_rightly(found, game) and not found.win.position.is_over()
-  })
-    and (if known?.rest is some(rest) {
-      rest.win.position == game.position and rest.moves_played == game.moves_played()
-    })
-    and (game.announcement is none
-      or (known?.found == game.announcement and known?.rest?.win == game.rest_of_win))
-}
-
-// Says that if a win is the computer's, it's the one that the computer is bound to deliver.
-spec fn is_kept(game: Game, known: KnownWin?) -> Bool {
-  if known?.found is some(found) and found.win.winner == game.computer {
-    game.announcement == found
-  }
-}
 
 spec fn is_earlier_in(earlier: Game, game: Game) -> Bool {
   earlier.moves_played() < game.record.size
@@ -200,15 +168,9 @@ fn Session.start_opening(edit self, word: Str) -> Text {
   }
 }
 
-// Says that a snapshot holds the session's game and the win that `proof` would show.
-spec fn is_snapshot_of(session: Session, snapshot: Snapshot) -> Bool {
-  snapshot.game == session.game and snapshot.known_win == session.known_win
-}
-
-// Says that a session is just as it was at one of its snapshots, and has none of the later ones.
+// Says that a session is just as it was before one of its moves, and has no later history.
 spec fn is_rewound(before: Session, after: Session) -> Bool {
-  before.history.get(after.history.size) is some(snapshot)
-    and is_snapshot_of(after, snapshot)
+  before.history.get(after.history.size) == after.game
     and after.history.is_prefix_of(before.history)
     and after.first_position == before.first_position
     and after.level == before.level
@@ -217,16 +179,14 @@ spec fn is_rewound(before: Session, after: Session) -> Bool {
 fn Session.undo(edit self) -> Text {
   // It goes back to just how things stood before the player's last move, if there was one.
   claim if (old @history).last() is some(earlier) {
-    is_snapshot_of(self, earlier) and old @history == @history + [earlier]
+    @game == earlier and old @history == @history + [earlier]
   } else {
     self == old self
   }
 
   claim if not (old @history).is_empty() { is_rewound(old self, self) and result == @view() }
 
-  earlier = @history.pop() else return "{nothing_to_undo}\n"
-  @game = earlier.game
-  @known_win = earlier.known_win
+  @game = @history.pop() else return "{nothing_to_undo}\n"
   @view()
 }
 
@@ -287,21 +247,12 @@ spec fn is_answered(position: Position, game: Game) -> Bool {
   }
 }
 
-// Says that the game is still on a plan for the same team, which wins no later than the last did.
-spec fn is_on_course(earlier: Session, later: Session) -> Bool {
-  if earlier.known_win?.rest is some(was) {
-    later.known_win?.rest is some(rest) and is_no_slower(rest, was)
-  }
-}
-
 fn Session.play(edit self, move: Move) -> Text {
   proved require awaits_player(self)
 
   // An allowed move can be undone, and a refused one changes nothing.
   claim if (old @game).position.allows(move) {
-    @history.last() is some(earlier)
-      and is_snapshot_of(old self, earlier)
-      and @history == old @history + [earlier]
+    @history == old @history + [old @game]
   } else {
     self == old self
   }
@@ -312,27 +263,26 @@ fn Session.play(edit self, move: Move) -> Text {
   }
 
   // A winner who plays the move that `proof` shows stays on course, whatever the loser plays.
-  claim if (old @known_win)?.rest is some(rest)
+  claim if (old @game).known_win?.rest is some(rest)
       and (old @game).position.allows(move)
       and (rest.win.position.to_move != rest.win.winner or move == rest.win.next_move()) {
-    is_on_course(old self, self)
+    is_on_course(old @game, @game)
   }
 
   // No move gets the computer out of its promise.
-  claim old @game.announcement is none or @game.announcement == old @game.announcement
+  claim old @game.announcement() is none or @game.announcement() == old @game.announcement()
 
-  snapshot = Snapshot { game: @game, known_win: @known_win }
-  position = @game.position
+  earlier = @game
+  position = earlier.position
   @game.play(move) catch reason { return "{display.refusal_text(reason, position, move)}\n" }
-  if edit @known_win is some(known) { known.follow(move) }
-  @history.push(snapshot)
+  @history.push(earlier)
 
   var reply = "{display.numbered_move(@game.moves_played(), position, move)}\n"
   if @game.is_computers_turn() { reply += @computer_turn() }
   reply += @view()
   if @game.position.is_over() {
     reply += "Type \"new\" to play again, or \"undo\" to go back.\n"
-    if @game.announcement is not none { reply += "Type \"proof\" to see why it was forced.\n" }
+    if @game.announcement() is not none { reply += "Type \"proof\" to see why it was forced.\n" }
     reply += "Type \"review\" to see where the game turned.\n"
   }
 
@@ -342,18 +292,18 @@ fn Session.play(edit self, move: Move) -> Text {
 fn Session.computer_turn(edit self) -> Text {
   proved require @game.is_computers_turn()
 
-  claim is_on_course(old self, self)
+  claim is_on_course(old @game, @game)
 
   // It tells the player of an announcement as it makes it, with the move that the game holds it to.
   // Otherwise it admits to a win that its opponent really has, or says unknown.
   spec team = (old @game).position.to_move
-  claim if old @game.announcement is none {
-    if @game.announcement is some(announced) {
+  claim if old @game.announcement() is none {
+    if @game.announcement() is some(announced) {
       result.starts_with("{team.title} announces a forced win, by move {announced.deadline()} ")
     } else {
       result.starts_with("{team.title}'s hunt for a forced win: unknown ")
         or (result.starts_with("{team.title} has found a forced win for {team.opponent().title}.")
-          and @known_win?.found is some(found)
+          and @game.known_win?.found is some(found)
           and can_force_win(
             team.opponent(),
             old @game.position,
@@ -364,18 +314,11 @@ fn Session.computer_turn(edit self) -> Text {
   }
 
   position = @game.position
-  moves_played = @game.moves_played()
   name = position.to_move.title
   turn = @game.play_computer(@level)
-  if turn.hunt?.verdict is some(:forced(win)) {
-    @known_win = quicker_win(@known_win, DatedWin { win, moves_played })
-  }
-
-  if edit @known_win is some(known) { known.follow(turn.move) }
-
   played = "{display.numbered_move(@game.moves_played(), position, turn.move)}\n"
   report = turn.hunt else return played
-  remark = if @game.announcement is some(announced) {
+  remark = if @game.announcement() is some(announced) {
     announcement_text(announced)
   } else if report.verdict is :forced(win) {
     "{name} has found a forced win for {win.winner.title}. Can you?"
@@ -391,15 +334,15 @@ fn Session.hunt(edit self) -> Text {
   // It says unknown, or names a team and a move by which that team really can force a win.
   claim @game.position.is_over()
     or result.starts_with("The hunt for a forced win: unknown ")
-    or ((@game.announcement else @known_win?.rest) is some(found)
+    or ((@game.announcement() else @game.known_win?.rest) is some(found)
       and result.starts_with("{found.win.winner.title} can force a win by move {found.deadline()}.")
       and can_be_delivered(found, @game))
 
   // If that's the computer's team, the game holds it to that move. The hunt that makes the
   // announcement tells the player so, and a later one only names the move again.
-  claim if not @game.position.is_over() and @game.announcement is some(announced) {
+  claim if not @game.position.is_over() and @game.announcement() is some(announced) {
     team = announced.win.winner.title
-    if old @game.announcement is none {
+    if old @game.announcement() is none {
       result
         == found_text(announced)
           + "{team} announces a forced win, by move {announced.deadline()} at the latest.\n"
@@ -409,25 +352,24 @@ fn Session.hunt(edit self) -> Text {
   }
 
   // It never puts off the win that `proof` was showing.
-  claim is_on_course(old self, self)
+  claim is_on_course(old @game, @game)
 
-  // It moves no frog, and leaves alone what `undo` goes back to. All that it can change in the game
-  // is to make the first announcement.
+  // It moves no frog, and leaves alone what `undo` goes back to. After an announcement it changes
+  // nothing.
   claim has_same_moves(old @game, @game) and @history == old @history
-  claim @game == old @game or (old @game.announcement is none and @game.announcement is not none)
+  claim if old @game.announcement() is not none { self == old self }
 
   proof announcement_stays_true(@game)
   if @game.position.is_over() { return @prompt() }
-  if @game.announcement is some(announced) { return found_text(announced) }
+  if @game.announcement() is some(announced) { return found_text(announced) }
 
   report = @game.hunt(:bullfrog)
-  :forced(win) = report.verdict
-    else return "The hunt for a forced win: {display.unknown_text(report.positions)}\n"
+  if report.verdict is :unknown {
+    return "The hunt for a forced win: {display.unknown_text(report.positions)}\n"
+  }
 
-  known = quicker_win(@known_win, DatedWin { win, moves_played: @game.moves_played() })
-  found = known.to_show()
-  @known_win = known
-  announced = @game.announcement else return found_text(found)
+  found = @game.known_win?.rest else panic("a win that has just been found is known")
+  announced = @game.announcement() else return found_text(found)
   found_text(found) + "{announcement_text(announced)}\n"
 }
 
@@ -443,16 +385,16 @@ fn found_text(found: DatedWin) -> Text {
 fn Session.show_proof(self, arguments: Str) -> Text {
   // While an unfinished game has kept to the plan, it starts from the board as it stands.
   claim before replay.show(shown, _) {
-    if @known_win?.rest is some(rest) and not @game.position.is_over() {
+    if @game.known_win?.rest is some(rest) and not @game.position.is_over() {
       shown == rest
         and shown.win.position == @game.position
         and shown.moves_played == @game.moves_played()
     } else {
-      @known_win?.found == shown
+      @game.known_win?.found == shown
     }
   }
 
-  known = @known_win else return "No forced win has been found in this game.\n"
+  known = @game.known_win else return "No forced win has been found in this game.\n"
   defenses = notation.parse_moves(arguments)
     else return "Put commas between the loser's moves, as in \"proof 1 5, 9 3\".\n"
 

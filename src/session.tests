@@ -123,7 +123,8 @@ test "a hunt finds a win for either team, and moves no frog" {
 
   session = against_red("1 2 / 4 7")
   expect session.say("hunt") == ["Green can force a win by move 1. Type \"proof\" to see how."]
-  expect session.game == against_red("1 2 / 4 7").game
+  expect session.game.position == session.first_position and session.game.moves_played() == 0
+  expect session.game.announcement() is none
 }
 
 test "the computer delivers the win that a hunt finds for it, by the plan that proof shows" {

@@ -167,7 +167,7 @@ fn by_announcement(game: Game, number: Int, vault: Move) -> Verdict {
   claim is_true(result, position, restraint_after(game, number - 1), number, vault)
 
   proof announcement_stays_true(game)
-  announced = game.announcement else return :unknown
+  announced = game.announcement() else return :unknown
   played = game.record[number - 1]
   is_players = played.position.to_move != game.computer
   is_covered = (vault == played.move and number >= announced.moves_played)
@@ -188,7 +188,7 @@ pub fn judge(game: Game, number: Int, vault: Move) -> Verdict {
 
   // Only the announcement lets it name a move that's further ahead.
   claim if result is :wins(last) | :loses(last) {
-    last <= number + 5 or (game.announcement is some(announced) and last == announced.deadline())
+    last <= number + 5 or (game.announcement() is some(announced) and last == announced.deadline())
   }
 
   verdict = look_ahead(game.record[number - 1].position, game.restraint(number - 1), number, vault)

@@ -40,7 +40,7 @@ test "a verdict names the soonest win that plain minimax finds within six moves,
 test "an announcement covers the move before it, and those played or open to the player since" {
   var game = Game(openings.position(5), :red)
   game.play_all("15 2, 8 2, 14 15, 15 16, 2 1, 0 17")
-  expect game.announcement?.moves_played == 5
+  expect game.announcement()?.moves_played == 5
   expect verdict_on(game, 4, 18, 17) == :unknown
   expect verdict_on(game, 5, 14, 15) == :loses(12)
   expect verdict_on(game, 6, 5, 1) == :wins(12)
