@@ -4,6 +4,7 @@ import ./forced_win { can_force_win }
 import ./game {
   Game, Level, announcement_stays_true, can_be_delivered, has_same_moves, is_on_course,
 }
+import ./help
 import ./known_win { DatedWin }
 import ./notation
 import ./openings
@@ -12,35 +13,6 @@ import ./restraint { unrestrained }
 import ./review
 import ./rules { Move, Position, Team }
 
-const rules_text = """
-  LEAPFROG AROUND THE WORLD
-
-  Vault one of your frogs clockwise over any other frog, near or far. It lands as
-  far beyond its partner as it started behind: 1 over 5 lands on 9. It captures
-  an enemy there, and may never land on a teammate.
-
-  The ring has 19 meridians, so 16 over 1 wraps around to 5. Each time a frog
-  crosses the date line, it earns a lap. G2 is a green frog with two laps.
-
-  To win, leave the enemy with one frog, or earn 5 laps with one of yours.
-  """
-
-const commands_text = """
-  1 5      vault the frog on 1 over the frog on 5 ("1 over 5" works too)
-  moves    list your vaults, and where they land
-  board    draw the ring again
-  hunt     search for a forced win, by either team
-  proof    show the last forced win that was found in this game
-           To try your own defense, add the loser's moves: proof 1 5, 9 3
-  undo     take back your last vault, and the computer's answer
-  review   after a game, judge its moves, or every vault at one of them: review 3
-  retry 3  go back to just before your move 3, and play on from there
-  new      start again, or from another opening with "new 1" to "new 8"
-  rules    explain the game
-  quit     leave
-  """
-
-const hint = "Type a vault as two meridians, your frog's and then its partner's, or type \"help\"."
 const nothing_to_undo = "There's no move of yours to take back."
 
 pub type Session {
@@ -106,7 +78,7 @@ pub fn Session.greet(edit self) -> Text {
   claim terminates
   claim never panics except ["deep recursion"]
 
-  "{rules_text}\n\n{hint}\n" + @start()
+  "{help.rules_text}\n\n{help.hint}\n" + @start()
 }
 
 // Returns none if the player quits.
@@ -137,10 +109,10 @@ pub fn Session.respond(edit self, line: Str) -> Text? {
     ["retry", number] => @retry(number)
     ["new"] => @restart(@first_position)
     ["new", number] => @start_opening(number)
-    ["rules"] => "{rules_text}\n"
-    ["help"] => "{commands_text}\n"
+    ["rules"] => "{help.rules_text}\n"
+    ["help"] => "{help.commands_text}\n"
     ["quit"] => none
-    else => "{hint}\n"
+    else => "{help.hint}\n"
   }
 }
 
@@ -280,12 +252,7 @@ fn Session.play(edit self, move: Move) -> Text {
   var reply = "{display.numbered_move(@game.moves_played(), position, move)}\n"
   if @game.is_computers_turn() { reply += @computer_turn() }
   reply += @view()
-  if @game.position.is_over() {
-    reply += "Type \"new\" to play again, or \"undo\" to go back.\n"
-    if @game.announcement() is not none { reply += "Type \"proof\" to see why it was forced.\n" }
-    reply += "Type \"review\" to see where the game turned.\n"
-  }
-
+  if @game.position.is_over() { reply += help.after_game(@game.announcement() is not none) }
   reply
 }
 

@@ -21,7 +21,7 @@ test "a refused move or a stray line is explained, and costs no turn" {
   expect session.say("1 4") == ["1 over 4 would land on a teammate, on 7."]
   expect session.say("4 1") == ["Green has no frog on 4."]
   expect session.say("1 1") == ["There's no other frog on 1 to vault over."]
-  expect session.say(each("1 19", "ribbit", "quit now")) == [hint]
+  expect session.say(each("1 19", "ribbit", "quit now")) == [help.hint]
   expect session.say("  ").is_empty()
   expect session.game.moves_played() == 0
 }
@@ -444,7 +444,7 @@ test "a refused retry gets the first reason that fits, and changes nothing" {
     expect session.say("retry {word}") == ["There's no move of yours to take back."]
   }
 
-  expect session.say("retry") == [hint] and session.say("retry 1 2") == [hint]
+  expect session.say("retry") == [help.hint] and session.say("retry 1 2") == [help.hint]
   expect session == before
 
   _ = session.say("3 7")
@@ -455,7 +455,7 @@ test "a refused retry gets the first reason that fits, and changes nothing" {
 
   expect session.say("retry 1") == ["Move 1 was the computer's."]
   expect session.say("retry 3") == ["Move 3 was the computer's."]
-  expect session.say("retry") == [hint] and session.say("retry 2 2") == [hint]
+  expect session.say("retry") == [help.hint] and session.say("retry 2 2") == [help.hint]
   expect session == before
 }
 
@@ -466,7 +466,7 @@ test "a review waits for the end of the game, and then needs one move's number" 
       expect session.say(line) == ["A review has to wait until the game is over."]
     }
 
-    expect session.say("review 1 2") == [hint]
+    expect session.say("review 1 2") == [help.hint]
     _ = session.say(move)
   }
 
@@ -474,7 +474,7 @@ test "a review waits for the end of the game, and then needs one move's number" 
     expect session.say("review {word}") == ["The moves are numbered from 1 to 6."]
   }
 
-  expect session.say("review 1 2") == [hint]
+  expect session.say("review 1 2") == [help.hint]
   _ = session.say(each("undo", "retry 5", "new"))
   expect session.say("review") == ["A review has to wait until the game is over."]
 }
