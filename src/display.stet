@@ -107,7 +107,3 @@ pub fn refusal_text(reason: Refusal, position: Position, move: Move) -> Text {
       "{move.from} over {move.over} would land on a teammate, on {move.landing()}."
   }
 }
-
-pub fn unknown_text(positions: Int) -> Text {
-  "unknown (stopped after {positions.with_commas()} positions)."
-}

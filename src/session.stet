@@ -5,7 +5,7 @@ import ./game {
   Game, Level, announcement_stays_true, can_be_delivered, has_same_moves, is_on_course,
 }
 import ./help
-import ./known_win { DatedWin }
+import ./hunt_text
 import ./notation
 import ./openings
 import ./replay
@@ -281,19 +281,10 @@ fn Session.computer_turn(edit self) -> Text {
   }
 
   position = @game.position
-  name = position.to_move.title
   turn = @game.play_computer(@level)
   played = "{display.numbered_move(@game.moves_played(), position, turn.move)}\n"
   report = turn.hunt else return played
-  remark = if @game.announcement() is some(announced) {
-    announcement_text(announced)
-  } else if report.verdict is :forced(win) {
-    "{name} has found a forced win for {win.winner.title}. Can you?"
-  } else {
-    "{name}'s hunt for a forced win: {display.unknown_text(report.positions)}"
-  }
-
-  "{remark}\n{played}"
+  hunt_text.computers_remark(position.to_move, report, @game) + played
 }
 
 // The player's hunts get the largest budget, whatever the computer's level is.
@@ -311,10 +302,10 @@ fn Session.hunt(edit self) -> Text {
     team = announced.win.winner.title
     if old @game.announcement() is none {
       result
-        == found_text(announced)
+        == hunt_text.can_force(announced)
           + "{team} announces a forced win, by move {announced.deadline()} at the latest.\n"
     } else {
-      result == found_text(announced)
+      result == hunt_text.can_force(announced)
     }
   }
 
@@ -328,25 +319,10 @@ fn Session.hunt(edit self) -> Text {
 
   proof announcement_stays_true(@game)
   if @game.position.is_over() { return @prompt() }
-  if @game.announcement() is some(announced) { return found_text(announced) }
+  if @game.announcement() is some(announced) { return hunt_text.can_force(announced) }
 
   report = @game.hunt(:bullfrog)
-  if report.verdict is :unknown {
-    return "The hunt for a forced win: {display.unknown_text(report.positions)}\n"
-  }
-
-  found = @game.known_win?.rest else panic("a win that has just been found is known")
-  announced = @game.announcement() else return found_text(found)
-  found_text(found) + "{announcement_text(announced)}\n"
-}
-
-fn announcement_text(announced: DatedWin) -> Text {
-  name = announced.win.winner.title
-  "{name} announces a forced win, by move {announced.deadline()} at the latest."
-}
-
-fn found_text(found: DatedWin) -> Text {
-  "{found.win.winner.title} can force a win by move {found.deadline()}. Type \"proof\" to see how.\n"
+  hunt_text.players_answer(report, @game)
 }
 
 fn Session.show_proof(self, arguments: Str) -> Text {
