@@ -5,6 +5,7 @@ import ./game {
   Game, Level, announcement_stays_true, can_be_delivered, has_same_moves, is_on_course,
 }
 import ./help
+import ./history { History, leads_to }
 import ./hunt_text
 import ./notation
 import ./openings
@@ -19,39 +20,17 @@ pub type Session {
   first_position: Position,
   game: Game,
   level: Level,
-  history: List<Game> = [],  // The game as it stood before each move that a person made.
+  history: History = History(),
 }
   claim not @first_position.is_over()
-
-  // Undo never goes back to the computer's turn, or changes its team.
-  claim every earlier in @history {
-    not earlier.is_computers_turn() and earlier.computer == @game.computer
-  }
-
-  // Undo goes back through this game in order, and stops before each move that a person made.
-  claim every earlier in @history { is_earlier_in(earlier, @game) }
-  claim every later in 0..@history.size {
-    every at in 0..later { @history[at].moves_played() < @history[later].moves_played() }
-  }
-
-  claim every at, played in @game.record {
-    played.position.to_move == @game.computer
-      or any earlier in @history { earlier.moves_played() == at }
-  }
+  claim leads_to(@history, @game)
 
   // No command changes the computer's level, its team or whether it's gentle.
-  claim every earlier in @history { earlier.is_gentle == @game.is_gentle }
   claim every method {
     @level == old @level
       and @game.computer == old @game.computer
       and @game.is_gentle == old @game.is_gentle
   }
-
-spec fn is_earlier_in(earlier: Game, game: Game) -> Bool {
-  earlier.moves_played() < game.record.size
-    and earlier.record.is_prefix_of(game.record)
-    and earlier.position == game.record[earlier.moves_played()].position
-}
 
 // The computer owes no move, so either the game is over or a person can play.
 pub spec fn awaits_player(session: Session) -> Bool {
@@ -142,23 +121,23 @@ fn Session.start_opening(edit self, word: Str) -> Text {
 
 // Says that a session is just as it was before one of its moves, and has no later history.
 spec fn is_rewound(before: Session, after: Session) -> Bool {
-  before.history.get(after.history.size) == after.game
-    and after.history.is_prefix_of(before.history)
+  before.history.games.get(after.history.games.size) == after.game
+    and after.history.games.is_prefix_of(before.history.games)
     and after.first_position == before.first_position
     and after.level == before.level
 }
 
 fn Session.undo(edit self) -> Text {
   // It goes back to just how things stood before the player's last move, if there was one.
-  claim if (old @history).last() is some(earlier) {
-    @game == earlier and old @history == @history + [earlier]
+  claim if (old @history).games.last() is some(earlier) {
+    @game == earlier and old @history.games == @history.games + [earlier]
   } else {
     self == old self
   }
 
   claim if not (old @history).is_empty() { is_rewound(old self, self) and result == @view() }
 
-  @game = @history.pop() else return "{nothing_to_undo}\n"
+  @game = @history.undo() else return "{nothing_to_undo}\n"
   @view()
 }
 
@@ -199,16 +178,8 @@ fn Session.retry(edit self, word: Str) -> Text {
     return "Move {number} was the computer's.\n"
   }
 
-  var reply = ""
-  while @game.moves_played() >= number {
-    invariant self == old self or (is_rewound(old self, self) and reply == @view())
-    invariant @game.moves_played() >= number - 1 and @game.record.is_prefix_of((old @game).record)
-    decreases @game.moves_played()
-
-    reply = @undo()
-  }
-
-  reply
+  @game = @history.undo_from(number)
+  @view()
 }
 
 // Says that the game stands at `position`, or one vault on from it if the computer had to move.
@@ -224,7 +195,7 @@ fn Session.play(edit self, move: Move) -> Text {
 
   // An allowed move can be undone, and a refused one changes nothing.
   claim if (old @game).position.allows(move) {
-    @history == old @history + [old @game]
+    @history.games == old @history.games + [old @game]
   } else {
     self == old self
   }
@@ -247,7 +218,7 @@ fn Session.play(edit self, move: Move) -> Text {
   earlier = @game
   position = earlier.position
   @game.play(move) catch reason { return "{display.refusal_text(reason, position, move)}\n" }
-  @history.push(earlier)
+  @history.remember(earlier)
 
   var reply = "{display.numbered_move(@game.moves_played(), position, move)}\n"
   if @game.is_computers_turn() { reply += @computer_turn() }
