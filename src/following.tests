@@ -2,6 +2,7 @@
 import random
 import ./display
 import ./model
+import ./player { as_typed, reply_to }
 import ./proof_search
 import ./rules { Move, Position, Team }
 import ./session { Session }
@@ -27,10 +28,6 @@ fn move_in(line: Str) -> Move? {
   Move { from: number_in(from), over: number_in(over) }
 }
 
-fn Follower.ask(edit self, line: Str) -> Text {
-  @session.respond(line) else panic("the session ended")
-}
-
 fn Follower.hear(edit self, reply: Str) {
   for line in reply.lines() {
     if line.contains(" a forced win for ")
@@ -47,7 +44,7 @@ fn Follower.hear(edit self, reply: Str) {
 // Returns the proof's first move, which has to be the game's next one. Its win is never put off.
 fn Follower.read_proof(edit self) -> Move {
   heading = "Before move {@moves_heard + 1}:\n\n{display.board(@position)}\n"
-  shown = @ask("proof")
+  shown = reply_to(edit @session, "proof")
   expect shown.starts_with(heading)
   [summary, first, ..] = shown[heading.size..].lines() else panic("the proof is too short")
   [team, "wins", "by", "move", number, ..] = summary.words().list() else panic("no move is named")
@@ -79,7 +76,7 @@ fn follow_proofs(seed: Int, computer: Team?, is_gentle: Bool, detours: [Detour])
     detour = detours.get(turns) else :nothing
     turns += 1
     if detour == :undo and before_moves.pop() is some(earlier) {
-      _ = follower.ask("undo")
+      _ = reply_to(edit follower.session, "undo")
       follower = Follower { ..earlier, session: follower.session }
       continue
     }
@@ -87,7 +84,7 @@ fn follow_proofs(seed: Int, computer: Team?, is_gentle: Bool, detours: [Detour])
     // A hunt that ends as unknown takes seconds.
     if detour == :hunt and proof_search.hunt(follower.position, 5_000).verdict is :forced(_) {
       if follower.is_on_plan { _ = follower.read_proof() }
-      follower.hear(follower.ask("hunt"))
+      follower.hear(reply_to(edit follower.session, "hunt"))
     }
 
     var move = any_move
@@ -97,14 +94,14 @@ fn follow_proofs(seed: Int, computer: Team?, is_gentle: Bool, detours: [Detour])
         move = shown
         followed += 1
       } else {
-        expect follower.ask("proof {move.from} {move.over}").contains(
+        expect reply_to(edit follower.session, "proof {as_typed(move)}").contains(
           "\n  {display.numbered_move(follower.moves_heard + 1, follower.position, move)}  (your try)\n"
         )
       }
     }
 
     before_moves.push(follower)
-    follower.hear(follower.ask("{move.from} {move.over}"))
+    follower.hear(reply_to(edit follower.session, as_typed(move)))
   }
 
   if follower.named is some(named) {

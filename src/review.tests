@@ -1,31 +1,14 @@
 // These tests type at a session, and read its reviews.
 import random
 import ./display
-import ./game { Game, Level }
+import ./game { Game }
 import ./model { Manner }
 import ./notation { parse_position }
 import ./openings
+import ./player { reply_to, say_all }
 import ./review
 import ./rules { Position, Team }
 import ./session { Session }
-
-fn reply_to(edit session: Session, line: Str) -> Text {
-  session.respond(line) else panic("the session ended")
-}
-
-// Returns the session after these lines, which have commas between them.
-fn after_typing(
-  start: Position,
-  computer: Team?,
-  level: Level,
-  lines: Str,
-  is_gentle: Bool = false,
-) -> Session {
-  var session = Session(start, computer, level, is_gentle)
-  _ = session.greet()
-  for line in lines.split(',') { _ = reply_to(edit session, line) }
-  session
-}
 
 // Returns the review of the whole game, without its last line, which is always the same.
 fn summary(edit session: Session) -> Text {
@@ -41,7 +24,8 @@ fn vaults(edit session: Session, number: Int) -> Text {
 }
 
 test "a review shows the move that lost the game" {
-  var session = after_typing(openings.position(1), :red, :frog, "8 18, 9 1, 12 11")
+  var session = Session(openings.position(1), :red, :frog)
+  _ = say_all(edit session, "8 18, 9 1, 12 11")
   expect summary(edit session) == """
     1. Green: 8 over 18 to 9, +1 lap  (unknown)
     2. Red: 18 over 16 to 14, +2 laps  (unknown)
@@ -76,8 +60,8 @@ test "a review shows the move that lost the game" {
 }
 
 test "it shows a win that was let slip, and looks six moves ahead at the lowest level too" {
-  var session =
-    after_typing(openings.position(4), :red, :tadpole, "15 4, 12 4, 15 14, 0 13, 7 4, 4 1")
+  var session = Session(openings.position(4), :red, :tadpole)
+  _ = say_all(edit session, "15 4, 12 4, 15 14, 0 13, 7 4, 4 1")
   expect summary(edit session) == """
     1. Green: 15 over 4 to 12, +1 lap  (unknown)
     2. Red: 10 over 8 to 6, +2 laps  (unknown)
@@ -122,8 +106,8 @@ test "it shows a win that was let slip, and looks six moves ahead at the lowest 
 }
 
 test "it counts the computer's announcement, where six moves show nothing" {
-  var session =
-    after_typing(openings.position(5), :red, :frog, "15 2, 8 2, 14 15, 15 16, 2 1, 0 17")
+  var session = Session(openings.position(5), :red, :frog)
+  _ = say_all(edit session, "15 2, 8 2, 14 15, 15 16, 2 1, 0 17")
   expect summary(edit session) == """
     1. Green: 15 over 2 to 8, +1 lap  (unknown)
     2. Red: 11 over 8 to 5, +2 laps  (unknown)
@@ -143,8 +127,8 @@ test "it counts the computer's announcement, where six moves show nothing" {
 
 test "it counts an announcement that a hunt made" {
   set_time_limit(120s)
-  var session =
-    after_typing(openings.position(2), :red, :frog, "8 5, hunt, 9 5, 0 1, 18 1, 3 0, 1 7")
+  var session = Session(openings.position(2), :red, :frog)
+  _ = say_all(edit session, "8 5, hunt, 9 5, 0 1, 18 1, 3 0, 1 7")
   expect summary(edit session) == """
     1. Green: 8 over 5 to 2, +2 laps  (unknown)
     2. Red: 15 over 18 to 2, +1 lap, capture  (wins by move 12)
@@ -181,12 +165,8 @@ test "it counts an announcement that a hunt made" {
 
 test "it reviews a game between two people" {
   set_time_limit(120s)
-  var session = after_typing(
-    openings.position(2),
-    none,
-    :frog,
-    "8 9, 6 5, 9 5, hunt, 4 1, 0 18, 14 17, 10 15, 5 1, 1 18",
-  )
+  var session = Session(openings.position(2), none, :frog)
+  _ = say_all(edit session, "8 9, 6 5, 9 5, hunt, 4 1, 0 18, 14 17, 10 15, 5 1, 1 18")
   expect summary(edit session) == """
     1. Green: 8 over 9 to 10  (unknown)
     2. Red: 6 over 5 to 4, +2 laps  (unknown)
@@ -205,7 +185,9 @@ test "it reviews a game between two people" {
 }
 
 test "it counts an announcement that came before the first move" {
-  var session = after_typing(parse_position("2 5 9 / 3 6 18"), :green, :frog, "18 2, 5 6, 6 2")
+  var session = Session(parse_position("2 5 9 / 3 6 18"), :green, :frog)
+  _ = session.greet()
+  _ = say_all(edit session, "18 2, 5 6, 6 2")
   expect summary(edit session) == """
     1. Green: 9 over 6 to 3, +2 laps, capture  (wins by move 7)
     2. Red: 18 over 2 to 5, +1 lap, capture  (loses by move 7)
@@ -237,7 +219,8 @@ test "it counts an announcement that came before the first move" {
 }
 
 test "the review of a move starts with its board, laid out as in a proof" {
-  var session = after_typing(openings.position(1), :red, :frog, "8 18, 9 1, 12 11")
+  var session = Session(openings.position(1), :red, :frog)
+  _ = say_all(edit session, "8 18, 9 1, 12 11")
   (heading, _) = reply_to(edit session, "proof").cut_text("Red wins by move 6.")
   expect heading.starts_with("Before move 6:\n\n")
   expect reply_to(edit session, "review 6") == "{heading}{vaults(edit session, 6)}\n"
@@ -245,14 +228,17 @@ test "the review of a move starts with its board, laid out as in a proof" {
 
 test "moves and announcements that were taken back don't count" {
   detour = each("8 5, undo", "8 5, retry 1", "8 5, new", "8 18, 9 1, 12 11, review, retry 1")
-  var direct = after_typing(openings.position(1), :red, :frog, "8 18, 9 1, 12 11")
-  var session = after_typing(openings.position(1), :red, :frog, "{detour}, 8 18, 9 1, 12 11")
+  var direct = Session(openings.position(1), :red, :frog)
+  _ = say_all(edit direct, "8 18, 9 1, 12 11")
+  var session = Session(openings.position(1), :red, :frog)
+  _ = say_all(edit session, "{detour}, 8 18, 9 1, 12 11")
   expect summary(edit session) == summary(edit direct)
   expect vaults(edit session, 1) == vaults(edit direct, 1)
 }
 
 test "a game that the computer won at once has a review, and nothing to retry" {
-  var session = after_typing(parse_position("1 2 / 4 7"), :green, :frog, "")
+  var session = Session(parse_position("1 2 / 4 7"), :green, :frog)
+  _ = session.greet()
   expect summary(edit session) == """
     1. Green: 1 over 4 to 7, capture  (wins by move 1)
     Green wins, since Red is down to one frog!
@@ -262,14 +248,14 @@ test "a game that the computer won at once has a review, and nothing to retry" {
 }
 
 test "a move wins if the only answer is a capture that a gentle computer isn't allowed" {
-  var session =
-    after_typing(openings.position(2), :red, :frog, "8 0, 18 11, 11 9, 7 5", is_gentle: true)
+  var session = Session(openings.position(2), :red, :frog, is_gentle: true)
+  _ = say_all(edit session, "8 0, 18 11, 11 9, 7 5")
   expect summary(edit session).contains("\n5. Green: 11 over 9 to 7, +2 laps  (wins by move 7)\n")
 }
 
 test "the captures that a gentle computer wasn't allowed are neither counted nor listed" {
-  var session =
-    after_typing(openings.position(4), :red, :tadpole, "0 14, 9 8, 7 4", is_gentle: true)
+  var session = Session(openings.position(4), :red, :tadpole, is_gentle: true)
+  _ = say_all(edit session, "0 14, 9 8, 7 4")
   expect summary(edit session) == """
     1. Green: 0 over 14 to 9, +1 lap  (unknown)
     2. Red: 10 over 9 to 8, +2 laps, capture  (loses by move 5)

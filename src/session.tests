@@ -1,15 +1,10 @@
-import ./player { without_pictures }
+import ./player { as_typed, say, say_all }
 
 fn against_red(position: Str) -> Session { Session(notation.parse_position(position), :red, :frog) }
 
-// Returns the lines of the reply, apart from the pictures of the ring.
-fn Session.say(edit self, line: Str) -> List<Text> {
-  without_pictures(@respond(line) else panic("the session ended"))
-}
-
 test "the computer answers a move, and says that its unfinished search is unknown" {
   var session = against_red("1 5 8 16 / 3 7 10 18")
-  [own, remark, answer, prompt] = session.say("1 OVER 5") else panic("expected four lines")
+  [own, remark, answer, prompt] = say(edit session, "1 OVER 5") else panic("expected four lines")
   expect own == "1. Green: 1 over 5 to 9"
   expect remark.starts_with("Red's hunt for a forced win: unknown (stopped after 20,0")
   expect answer.starts_with("2. Red: ")
@@ -18,17 +13,17 @@ test "the computer answers a move, and says that its unfinished search is unknow
 
 test "a refused move or a stray line is explained, and costs no turn" {
   var session = against_red("1 7 / 4 12")
-  expect session.say("1 4") == ["1 over 4 would land on a teammate, on 7."]
-  expect session.say("4 1") == ["Green has no frog on 4."]
-  expect session.say("1 1") == ["There's no other frog on 1 to vault over."]
-  expect session.say(each("1 19", "ribbit", "quit now")) == [help.hint]
-  expect session.say("  ").is_empty()
+  expect say(edit session, "1 4") == ["1 over 4 would land on a teammate, on 7."]
+  expect say(edit session, "4 1") == ["Green has no frog on 4."]
+  expect say(edit session, "1 1") == ["There's no other frog on 1 to vault over."]
+  expect say(edit session, each("1 19", "ribbit", "quit now")) == [help.hint]
+  expect say(edit session, "  ").is_empty()
   expect session.game.moves_played() == 0
 }
 
 test "moves, board, rules and help print what they say, and change nothing" {
   var session = against_red("1 7 / 4 12")
-  expect session.say("moves") == [
+  expect say(edit session, "moves") == [
     "  1 over 7 to 13",
     "  1 over 12 to 4, +1 lap, capture",
     "  7 over 1 to 14, +1 lap",
@@ -36,49 +31,51 @@ test "moves, board, rules and help print what they say, and change nothing" {
     "Green to move.",
   ]
   expect session.respond("board") == "\n{display.board(session.game.position)}\nGreen to move.\n"
-  expect session.say("rules")[0] == "LEAPFROG AROUND THE WORLD"
-  expect session.say("help")[7..9] == [
+  expect say(edit session, "rules")[0] == "LEAPFROG AROUND THE WORLD"
+  expect say(edit session, "help")[7..9] == [
     "review   after a game, judge its moves, or every vault at one of them: review 3",
     "retry 3  go back to just before your move 3, and play on from there",
   ]
-  expect session.say("help").last() == "quit     leave"
+  expect say(edit session, "help").last() == "quit     leave"
   expect session == against_red("1 7 / 4 12")
 }
 
 test "two people take turns" {
   var session = Session(notation.parse_position("1 2 / 4 12"), none, :frog)
-  expect session.say("1 2") == ["1. Green: 1 over 2 to 3", "Red to move."]
-  expect session.say("4 12") == ["2. Red: 4 over 12 to 1, +1 lap", "Green to move."]
+  expect say(edit session, "1 2") == ["1. Green: 1 over 2 to 3", "Red to move."]
+  expect say(edit session, "4 12") == ["2. Red: 4 over 12 to 1, +1 lap", "Green to move."]
 }
 
 test "nobody moves after a win" {
   var session = against_red("1 2 / 4 7")
-  expect session.say("1 4")[..2]
+  expect say(edit session, "1 4")[..2]
     == ["1. Green: 1 over 4 to 7, capture", "Green wins, since Red is down to one frog!"]
-  expect session.say("2 4") == ["The game is over."]
+  expect say(edit session, "2 4") == ["The game is over."]
 }
 
 test "a frog that wins with six laps is said to have six, in a proof too" {
   var session = against_red("7 8+4 / 1 3")
   result = "Green wins, with a frog that went around the world 6 times!"
-  expect session.say("hunt") == ["Green can force a win by move 1. Type \"proof\" to see how."]
-  expect session.say("8 7") == [
+  expect say(edit session, "hunt")
+    == ["Green can force a win by move 1. Type \"proof\" to see how."]
+  expect say(edit session, "8 7") == [
     "1. Green: 8 over 7 to 6, +2 laps",
     result,
     "Type \"new\" to play again, or \"undo\" to go back.",
     "Type \"review\" to see where the game turned.",
   ]
-  expect session.say("moves") == [result]
+  expect say(edit session, "moves") == [result]
   expect session.respond("board") is some(board) and board.contains(" 6/5 laps ")
 
   session = against_red("7 8+4 / 4 5")
-  _ = session.say("hunt")
-  expect session.say("proof")[2..] == ["  1. Green: 8 over 4 to 0, +2 laps", "  {result}"]
+  _ = say(edit session, "hunt")
+  expect say(edit session, "proof")[2..] == ["  1. Green: 8 over 4 to 0, +2 laps", "  {result}"]
 }
 
 test "a frog that wins with five laps is said to have five" {
   var session = Session(notation.parse_position("7 8+3 / 1 3"), none, :frog)
-  expect session.say("8 7")[1] == "Green wins, with a frog that went around the world 5 times!"
+  expect say(edit session, "8 7")[1]
+    == "Green wins, with a frog that went around the world 5 times!"
 }
 
 test "the computer admits a loss that it has proved" {
@@ -89,22 +86,23 @@ test "the computer admits a loss that it has proved" {
 test "the computer announces a win, delivers it, and shows it afterward" {
   var session = Session(notation.parse_position("2 5 9 / 3 6 18"), :green, :frog)
   expect session.greet().contains("\nGreen announces a forced win, by move 7 at the latest.\n")
-  expect session.say("hunt") == ["Green can force a win by move 7. Type \"proof\" to see how."]
+  expect say(edit session, "hunt")
+    == ["Green can force a win by move 7. Type \"proof\" to see how."]
 
   var defenses = List<Text>(), said = List<Text>()
   while session.game.position.moves().last() is some(move) {
-    typed = "{move.from} {move.over}"
-    said += session.say(typed)
+    typed = as_typed(move)
+    said += say(edit session, typed)
     defenses.push(typed)
   }
 
   expect session.game.position.winner() == :green and session.game.moves_played() <= 7
   expect said.last_items(2)
     == ["Type \"proof\" to see why it was forced.", "Type \"review\" to see where the game turned."]
-  expect session.say("proof")[8].starts_with("  7. Green: ")
+  expect say(edit session, "proof")[8].starts_with("  7. Green: ")
 
   // Given the same defense, the proof has the answers that were really played.
-  replayed = session.say("proof {defenses.join(", ")}")
+  replayed = say(edit session, "proof {defenses.join(", ")}")
   for line in said {
     if line.contains(". Green: ") { expect replayed.has("  {line}") }
   }
@@ -112,17 +110,18 @@ test "the computer announces a win, delivers it, and shows it afterward" {
 
 test "a hunt finds a win for either team, and moves no frog" {
   var session = against_red("1 2 / 17 18+4")
-  expect session.say("proof") == ["No forced win has been found in this game."]
-  expect session.say("hunt") == [
+  expect say(edit session, "proof") == ["No forced win has been found in this game."]
+  expect say(edit session, "hunt") == [
     "Red can force a win by move 2. Type \"proof\" to see how.",
     "Red announces a forced win, by move 2 at the latest.",
   ]
-  expect session.say("proof")[1] == "Red wins by move 2. The proof has 6 lines of play."
-  expect session.say("proof 1 2 3")[0].starts_with("Put commas between")
+  expect say(edit session, "proof")[1] == "Red wins by move 2. The proof has 6 lines of play."
+  expect say(edit session, "proof 1 2 3")[0].starts_with("Put commas between")
   expect session.game.position == session.first_position and session.game.moves_played() == 0
 
   session = against_red("1 2 / 4 7")
-  expect session.say("hunt") == ["Green can force a win by move 1. Type \"proof\" to see how."]
+  expect say(edit session, "hunt")
+    == ["Green can force a win by move 1. Type \"proof\" to see how."]
   expect session.game.position == session.first_position and session.game.moves_played() == 0
   expect session.game.announcement() is none
 }
@@ -130,15 +129,14 @@ test "a hunt finds a win for either team, and moves no frog" {
 test "the computer delivers the win that a hunt finds for it, by the plan that proof shows" {
   set_time_limit(120s)
   var session = Session(openings.position(2), :red, :frog)
-  _ = session.say("8 5")
-  expect session.say("hunt") == [
+  _ = say(edit session, "8 5")
+  expect say(edit session, "hunt") == [
     "Red can force a win by move 12. Type \"proof\" to see how.",
     "Red announces a forced win, by move 12 at the latest.",
   ]
 
-  shown = session.say("proof 9 5, 1 14, 18 8, 0 13, 7 5")
-  var said = List<Text>()
-  for move in ["9 5", "1 14", "18 8", "0 13", "7 5"] { said += session.say(move) }
+  shown = say(edit session, "proof 9 5, 1 14, 18 8, 0 13, 7 5")
+  said = say_all(edit session, "9 5, 1 14, 18 8, 0 13, 7 5")
   expect said.filter(line => line != "Green to move.") == [
     "3. Green: 9 over 5 to 1, +2 laps",
     "4. Red: 6 over 0 to 13, +1 lap",
@@ -166,12 +164,13 @@ const lost_for_green = "10 12 / 7+1 11+2 17+2"
 test "a hunt announces the computer's win once, at every level" {
   var session = Session(notation.parse_position(lost_for_green), :red, each(Level.all))
   found = "Red can force a win by move 4. Type \"proof\" to see how."
-  expect session.say("hunt") == [found, "Red announces a forced win, by move 4 at the latest."]
-  expect session.say("hunt") == [found]
-  expect session.say("10 12")
+  expect say(edit session, "hunt")
+    == [found, "Red announces a forced win, by move 4 at the latest."]
+  expect say(edit session, "hunt") == [found]
+  expect say(edit session, "10 12")
     == ["1. Green: 10 over 12 to 14", "2. Red: 17 over 11 to 5, +2 laps", "Green to move."]
-  expect session.say("hunt") == [found]
-  expect session.say("12 5") == [
+  expect say(edit session, "hunt") == [found]
+  expect say(edit session, "12 5") == [
     "3. Green: 12 over 5 to 17, +1 lap",
     "4. Red: 5 over 11 to 17, capture",
     "Red wins, since Green is down to one frog!",
@@ -184,18 +183,17 @@ test "a hunt announces the computer's win once, at every level" {
 test "undo keeps what a hunt announced before the move, and takes back what it announced after" {
   set_time_limit(120s)
   var session = Session(openings.position(2), :red, :frog)
-  _ = session.say("8 5")
-  _ = session.say("hunt")
+  _ = say_all(edit session, "8 5, hunt")
   for _ in 0..2 {
-    expect session.say("9 5")
+    expect say(edit session, "9 5")
       == ["3. Green: 9 over 5 to 1, +2 laps", "4. Red: 6 over 0 to 13, +1 lap", "Green to move."]
-    _ = session.say("undo")
+    _ = say(edit session, "undo")
   }
 
-  _ = session.say("undo")
-  expect session.say("proof") == ["No forced win has been found in this game."]
-  _ = session.say("8 5")
-  expect session.say("9 5")[1..3] == [
+  _ = say(edit session, "undo")
+  expect say(edit session, "proof") == ["No forced win has been found in this game."]
+  _ = say(edit session, "8 5")
+  expect say(edit session, "9 5")[1..3] == [
     "Red's hunt for a forced win: unknown (stopped after 20,001 positions).",
     "4. Red: 2 over 1 to 0, +2 laps, capture",
   ]
@@ -203,10 +201,10 @@ test "undo keeps what a hunt announced before the move, and takes back what it a
 
 test "a hunt is no move to undo, and a new game forgets what it announced" {
   var session = Session(notation.parse_position(lost_for_green), :red, :tadpole)
-  expect session.say("hunt").last() == "Red announces a forced win, by move 4 at the latest."
-  expect session.say("undo") == ["There's no move of yours to take back."]
-  _ = session.say("new")
-  expect session.say("10 12")[1..3] == [
+  expect say(edit session, "hunt").last() == "Red announces a forced win, by move 4 at the latest."
+  expect say(edit session, "undo") == ["There's no move of yours to take back."]
+  _ = say(edit session, "new")
+  expect say(edit session, "10 12")[1..3] == [
     "Red's hunt for a forced win: unknown (stopped after 308 positions).",
     "2. Red: 11 over 7 to 3, +2 laps",
   ]
@@ -214,43 +212,37 @@ test "a hunt is no move to undo, and a new game forgets what it announced" {
 
 test "a hunt announces nothing when two people play" {
   var session = Session(notation.parse_position(lost_for_green), none, :tadpole)
-  expect session.say("hunt") == ["Red can force a win by move 4. Type \"proof\" to see how."]
-  expect session.say("10 12") == ["1. Green: 10 over 12 to 14", "Red to move."]
-  expect session.say("11 7") == ["2. Red: 11 over 7 to 3, +2 laps", "Green to move."]
+  expect say(edit session, "hunt") == ["Red can force a win by move 4. Type \"proof\" to see how."]
+  expect say(edit session, "10 12") == ["1. Green: 10 over 12 to 14", "Red to move."]
+  expect say(edit session, "11 7") == ["2. Red: 11 over 7 to 3, +2 laps", "Green to move."]
 }
 
 test "in the middle of a game, a hunt and its proof count moves from the start" {
   var session = Session(notation.parse_position("1 2 / 17 18+4"), none, :frog)
-  _ = session.say("1 2")
-  _ = session.say("17 18")
-  expect session.say("hunt") == ["Red can force a win by move 4. Type \"proof\" to see how."]
+  _ = say_all(edit session, "1 2, 17 18")
+  expect say(edit session, "hunt") == ["Red can force a win by move 4. Type \"proof\" to see how."]
 
-  shown = session.say("proof")
+  shown = say(edit session, "proof")
   expect shown[0] == "Before move 3:" and shown[1].starts_with("Red wins by move 4. ")
   expect shown[2].starts_with("  3. Green: ") and shown[3].starts_with("  4. Red: ")
 }
 
 test "in the middle of a game, the proof of an announcement names the same move as it did" {
   var session = against_red("1 2 / 17 18+4")
-  expect session.say("1 2").has("Red announces a forced win, by move 2 at the latest.")
-  expect session.say("proof")[..3] == [
+  expect say(edit session, "1 2").has("Red announces a forced win, by move 2 at the latest.")
+  expect say(edit session, "proof")[..3] == [
     "Before move 2:",
     "Red wins by move 2. The proof has 1 line of play.",
     "  2. Red: 18 over 2 to 5, +1 lap",
   ]
 }
 
-// Types these lines, which have commas between them.
-fn Session.say_all(edit self, lines: Str) {
-  for line in lines.split(',') { _ = @say(line) }
-}
-
 test "after the computer's move, proof shows the rest of the player's win from the real board" {
   var session = Session(openings.position(5), :red, :frog)
-  session.say_all("15 11, 7 11")
-  expect session.say("15 2")[1..3]
+  _ = say_all(edit session, "15 11, 7 11")
+  expect say(edit session, "15 2")[1..3]
     == ["Red has found a forced win for Green. Can you?", "6. Red: 4 over 2 to 0, +2 laps"]
-  expect session.say("proof") == [
+  expect say(edit session, "proof") == [
     "Before move 7:",
     "Green wins by move 9. The proof has 20 lines of play.",
     "  7. Green: 8 over 2 to 15, +1 lap",
@@ -263,12 +255,12 @@ test "after the computer's move, proof shows the rest of the player's win from t
 test "the proof of an announcement follows the game until it's over, and so does a typed defense" {
   set_time_limit(120s)
   var session = Session(openings.position(2), :red, :frog)
-  session.say_all("8 5, hunt")
-  whole = session.say("proof")
+  _ = say_all(edit session, "8 5, hunt")
+  whole = say(edit session, "proof")
   expect whole[..2] == ["Before move 3:", "Red wins by move 12. The proof has 662 lines of play."]
 
-  _ = session.say("9 5")
-  expect session.say("proof 1 14")[..4] == [
+  _ = say(edit session, "9 5")
+  expect say(edit session, "proof 1 14")[..4] == [
     "Before move 5:",
     "Red wins by move 12. The proof has 417 lines of play.",
     "  5. Green: 1 over 14 to 8, +1 lap  (your try)",
@@ -276,50 +268,51 @@ test "the proof of an announcement follows the game until it's over, and so does
   ]
 
   // A poor defense brings the proof's move forward, but not the announced one.
-  session.say_all("undo, 0 2")
-  expect session.say("proof") == [
+  _ = say_all(edit session, "undo, 0 2")
+  expect say(edit session, "proof") == [
     "Before move 5:",
     "Red wins by move 6. The proof has 8 lines of play.",
     "  5. Green: 9 over 2 to 14, +1 lap, capture  (longest of 8 defenses)",
     "  6. Red: 5 over 2 to 18, +1 lap, capture",
     "  Red wins, since Green is down to one frog!",
   ]
-  expect session.say("hunt") == ["Red can force a win by move 12. Type \"proof\" to see how."]
+  expect say(edit session, "hunt") == ["Red can force a win by move 12. Type \"proof\" to see how."]
 
-  _ = session.say("9 2")
-  expect session.game.position.is_over() and session.say("proof") == whole
+  _ = say(edit session, "9 2")
+  expect session.game.position.is_over() and say(edit session, "proof") == whole
 }
 
 test "once the winner leaves the plan, proof starts where the win was found" {
   var session = Session(notation.parse_position(lost_for_green), none, :frog)
-  _ = session.say("hunt")
-  whole = session.say("proof")
+  _ = say(edit session, "hunt")
+  whole = say(edit session, "proof")
   expect whole[..2] == ["Before move 1:", "Red wins by move 4. The proof has 20 lines of play."]
 
-  _ = session.say("10 12")
-  rest = session.say("proof")
+  _ = say(edit session, "10 12")
+  rest = say(edit session, "proof")
   expect rest[..3] == [
     "Before move 2:",
     "Red wins by move 4. The proof has 8 lines of play.",
     "  2. Red: 17 over 11 to 5, +2 laps",
   ]
 
-  _ = session.say("7 11")
-  expect session.say("proof") == whole
-  _ = session.say("undo")
-  expect session.say("proof") == rest
+  _ = say(edit session, "7 11")
+  expect say(edit session, "proof") == whole
+  _ = say(edit session, "undo")
+  expect say(edit session, "proof") == rest
 }
 
 test "the computer's smaller search doesn't swap the player's quick win for a slow one" {
   set_time_limit(120s)
   var session = Session(openings.position(6), :red, :frog)
-  session.say_all("10 0, 9 0")
-  expect session.say("hunt") == ["Green can force a win by move 11. Type \"proof\" to see how."]
-  whole = session.say("proof")
+  _ = say_all(edit session, "10 0, 9 0")
+  expect say(edit session, "hunt")
+    == ["Green can force a win by move 11. Type \"proof\" to see how."]
+  whole = say(edit session, "proof")
   expect whole[..2] == ["Before move 5:", "Green wins by move 11. The proof has 200 lines of play."]
 
-  expect session.say("0 18")[1] == "Red has found a forced win for Green. Can you?"
-  expect session.say("proof") == [
+  expect say(edit session, "0 18")[1] == "Red has found a forced win for Green. Can you?"
+  expect say(edit session, "proof") == [
     "Before move 7:",
     "Green wins by move 11. The proof has 27 lines of play.",
     "  7. Green: 1 over 15 to 10, +1 lap, capture",
@@ -329,62 +322,62 @@ test "the computer's smaller search doesn't swap the player's quick win for a sl
     "  11. Green: 10 over 3 to 15, +1 lap, capture",
     "  Green wins, since Red is down to one frog!",
   ]
-  _ = session.say("undo")
-  expect session.say("proof") == whole
+  _ = say(edit session, "undo")
+  expect say(edit session, "proof") == whole
 }
 
 test "nor does another hunt, which names the move of the plan that stays" {
   set_time_limit(120s)
   var session = Session(notation.parse_position("5+1 7 15+1 16 / 0 8+1 9 10"), none, :frog)
-  session.say_all("hunt, 5 0")
+  _ = say_all(edit session, "hunt, 5 0")
   before = copy session
 
   // The search itself finds a win by move 15 here.
-  expect session.say("hunt") == ["Green can force a win by move 7. Type \"proof\" to see how."]
+  expect say(edit session, "hunt")
+    == ["Green can force a win by move 7. Type \"proof\" to see how."]
   expect session == before
 }
 
 test "a new win that's just as quick replaces the old one" {
   var session = Session(notation.parse_position(lost_for_green), none, :frog)
-  session.say_all("hunt, 10 12, hunt, 7 11")
-  expect session.say("proof")[..2]
+  _ = say_all(edit session, "hunt, 10 12, hunt, 7 11")
+  expect say(edit session, "proof")[..2]
     == ["Before move 2:", "Red wins by move 4. The proof has 8 lines of play."]
 }
 
 test "undo takes back a blunder, along with the announcement that it led to" {
   var session = against_red("1 2 / 17 18+4")
-  expect session.say("undo") == ["There's no move of yours to take back."]
-  expect session.say("1 2").has("Red announces a forced win, by move 2 at the latest.")
-  expect session.say("2 3") == ["The game is over."]
-  expect session.say("undo") == ["Green to move."]
+  expect say(edit session, "undo") == ["There's no move of yours to take back."]
+  expect say(edit session, "1 2").has("Red announces a forced win, by move 2 at the latest.")
+  expect say(edit session, "2 3") == ["The game is over."]
+  expect say(edit session, "undo") == ["Green to move."]
   expect session == against_red("1 2 / 17 18+4")
 }
 
 test "undo keeps a win that was found before the move, and drops one that was found after it" {
   var session = Session(notation.parse_position("2 5 9 / 3 6 18"), none, :frog)
-  _ = session.say("hunt")
-  first_proof = session.say("proof")
+  _ = say(edit session, "hunt")
+  first_proof = say(edit session, "proof")
   expect first_proof[0] == "Before move 1:"
 
-  _ = session.say("2 3")
-  _ = session.say("hunt")
-  expect session.say("proof")[0] == "Before move 2:"
-  _ = session.say("undo")
-  expect session.say("proof") == first_proof
+  _ = say_all(edit session, "2 3, hunt")
+  expect say(edit session, "proof")[0] == "Before move 2:"
+  _ = say(edit session, "undo")
+  expect say(edit session, "proof") == first_proof
 }
 
 test "undo takes back one move at a time, whatever was asked in between" {
   var session = Session(notation.parse_position("2 5 9 / 3 6 18"), none, :frog)
   var earlier = List<Session>()
   for move in ["9 6", "18 2", "3 2", "5 6"] {
-    for question in ["hunt", "proof", "moves", "board"] { _ = session.say(question) }
+    _ = say_all(edit session, "hunt, proof, moves, board")
     earlier.push(session)
-    _ = session.say(move)
+    _ = say(edit session, move)
   }
 
   expect session.game.moves_played() == 4
   while earlier.pop() is some(expected) {
-    _ = session.say("undo")
+    _ = say(edit session, "undo")
     expect session == expected
   }
 }
@@ -393,28 +386,28 @@ test "undo keeps an announcement that was made before the move" {
   var session = Session(notation.parse_position("2 5 9 / 3 6 18"), :green, :frog)
   _ = session.greet()
   announced = copy session
-  _ = session.say(as_typed(each(announced.game.position.moves())))
-  _ = session.say("undo")
+  _ = say(edit session, as_typed(each(announced.game.position.moves())))
+  _ = say(edit session, "undo")
   expect session == announced
-  expect session.say("proof")[1].starts_with("Green wins by move 7. ")
+  expect say(edit session, "proof")[1].starts_with("Green wins by move 7. ")
 }
 
 test "a retry goes back to just before a move, and forgets the win that came after it" {
   var session = Session(openings.position(1), :red, :frog)
-  _ = session.say("8 18")
+  _ = say(edit session, "8 18")
   before = copy session
-  for move in ["9 1", "12 11"] { _ = session.say(move) }
+  _ = say_all(edit session, "9 1, 12 11")
   expect session.game.position.is_over()
   expect session.respond(each("retry 3", " RETRY  03 ", "retry +3")) == before.view()
   expect session == before
-  expect session.say("proof") == ["No forced win has been found in this game."]
+  expect say(edit session, "proof") == ["No forced win has been found in this game."]
 }
 
 test "a retry keeps what a hunt announced before the move" {
   var session = Session(notation.parse_position(lost_for_green), :red, :tadpole)
-  for line in ["hunt", "10 12", "12 5"] { _ = session.say(line) }
-  expect session.say("retry 1") == ["Green to move."]
-  expect session.say("10 12")
+  _ = say_all(edit session, "hunt, 10 12, 12 5")
+  expect say(edit session, "retry 1") == ["Green to move."]
+  expect say(edit session, "10 12")
     == ["1. Green: 10 over 12 to 14", "2. Red: 17 over 11 to 5, +2 laps", "Green to move."]
 }
 
@@ -425,7 +418,7 @@ test "a retry does and prints what enough undos would, for any move that a perso
   var numbers = List<Int>()
   while session.game.position.moves().last() is some(move) {
     numbers.push(session.game.moves_played() + 1)
-    _ = session.say(as_typed(move))
+    _ = say(edit session, as_typed(move))
 
     var undone = copy session
     for number in reverse numbers {
@@ -441,21 +434,21 @@ test "a refused retry gets the first reason that fits, and changes nothing" {
   _ = session.greet()
   var before = copy session
   for word in ["1", "2", "x"] {
-    expect session.say("retry {word}") == ["There's no move of yours to take back."]
+    expect say(edit session, "retry {word}") == ["There's no move of yours to take back."]
   }
 
-  expect session.say("retry") == [help.hint] and session.say("retry 1 2") == [help.hint]
+  expect say(edit session, "retry") == [help.hint] and say(edit session, "retry 1 2") == [help.hint]
   expect session == before
 
-  _ = session.say("3 7")
+  _ = say(edit session, "3 7")
   before = session
   for word in ["0", "4", "-1", "x", "2.", "99999999999999999999"] {
-    expect session.say("retry {word}") == ["The moves are numbered from 1 to 3."]
+    expect say(edit session, "retry {word}") == ["The moves are numbered from 1 to 3."]
   }
 
-  expect session.say("retry 1") == ["Move 1 was the computer's."]
-  expect session.say("retry 3") == ["Move 3 was the computer's."]
-  expect session.say("retry") == [help.hint] and session.say("retry 2 2") == [help.hint]
+  expect say(edit session, "retry 1") == ["Move 1 was the computer's."]
+  expect say(edit session, "retry 3") == ["Move 3 was the computer's."]
+  expect say(edit session, "retry") == [help.hint] and say(edit session, "retry 2 2") == [help.hint]
   expect session == before
 }
 
@@ -463,37 +456,38 @@ test "a review waits for the end of the game, and then needs one move's number" 
   var session = Session(openings.position(1), :red, :frog)
   for move in ["8 18", "9 1", "12 11"] {
     for line in ["review", "review 1", "review 9", "review x"] {
-      expect session.say(line) == ["A review has to wait until the game is over."]
+      expect say(edit session, line) == ["A review has to wait until the game is over."]
     }
 
-    expect session.say("review 1 2") == [help.hint]
-    _ = session.say(move)
+    expect say(edit session, "review 1 2") == [help.hint]
+    _ = say(edit session, move)
   }
 
   for word in ["0", "7", "-1", "x"] {
-    expect session.say("review {word}") == ["The moves are numbered from 1 to 6."]
+    expect say(edit session, "review {word}") == ["The moves are numbered from 1 to 6."]
   }
 
-  expect session.say("review 1 2") == [help.hint]
-  _ = session.say(each("undo", "retry 5", "new"))
-  expect session.say("review") == ["A review has to wait until the game is over."]
+  expect say(edit session, "review 1 2") == [help.hint]
+  _ = say(edit session, each("undo", "retry 5", "new"))
+  expect say(edit session, "review") == ["A review has to wait until the game is over."]
 }
 
 test "a review changes nothing" {
   var session = Session(openings.position(1), :red, :frog)
-  for move in ["8 18", "9 1", "12 11"] { _ = session.say(move) }
+  _ = say_all(edit session, "8 18, 9 1, 12 11")
   before = copy session
-  _ = session.say(each("review", "review 3", "review 6", "review 7"))
+  _ = say(edit session, each("review", "review 3", "review 6", "review 7"))
   expect session == before
 }
 
 test "a new game keeps nothing of the old one" {
   var session = against_red("1 2 / 17 18+4")
-  _ = session.say("1 2")
-  expect session.say("new {each("0", "9", "x")}") == ["The openings are numbered from 1 to 8."]
-  expect session.say("new") == ["Green to move."]
+  _ = say(edit session, "1 2")
+  expect say(edit session, "new {each("0", "9", "x")}")
+    == ["The openings are numbered from 1 to 8."]
+  expect say(edit session, "new") == ["Green to move."]
   expect session == against_red("1 2 / 17 18+4")
-  _ = session.say("new 2")
+  _ = say(edit session, "new 2")
   expect session == against_red("0 8 9 18 / 5 6 14 15")
 }
 
@@ -502,26 +496,25 @@ test "a new game keeps the computer's level and team" {
   var session = Session(notation.parse_position("1 2 / 4 7"), computer, level)
   _ = session.greet()
   first = copy session
-  _ = session.say("2 1")
-  _ = session.say("new")
+  _ = say_all(edit session, "2 1, new")
   expect session == first
 }
 
 test "another opening keeps them too, and is where the next new game starts" {
   var session = Session(openings.position(1), :green, :tadpole)
   _ = session.greet()
-  said = session.say("new 2")
+  said = say(edit session, "new 2")
   expect said[1].starts_with("Green's hunt for a forced win: unknown (stopped after 3")
 
   var fresh = Session(openings.position(2), :green, :tadpole)
   _ = fresh.greet()
   expect session == fresh
-  expect session.say("new") == said
+  expect say(edit session, "new") == said
 }
 
 test "a gentle computer stays gentle in another opening" {
   var session = Session(openings.position(2), :red, :tadpole, is_gentle: true)
-  _ = session.say("new 1")
+  _ = say(edit session, "new 1")
   expect session == Session(openings.position(1), :red, :tadpole, is_gentle: true)
 }
 
@@ -535,12 +528,12 @@ test "neither a gentle computer nor a hunt names a win that it couldn't deliver"
   var session = gentle_green()
   expect session.greet()
     .contains("\nGreen's hunt for a forced win: unknown (stopped after 1,117 positions).\n")
-  expect session.say("hunt")
+  expect say(edit session, "hunt")
     == ["The hunt for a forced win: unknown (stopped after 932 positions)."]
-  expect session.say("proof") == ["No forced win has been found in this game."]
+  expect say(edit session, "proof") == ["No forced win has been found in this game."]
 
   // 11 over 18 would now capture again, and win.
-  expect session.say("16 11") == [
+  expect say(edit session, "16 11") == [
     "2. Red: 16 over 11 to 6, +2 laps",
     "Green's hunt for a forced win: unknown (stopped after 47 positions).",
     "3. Green: 2 over 6 to 10",
@@ -551,7 +544,7 @@ test "neither a gentle computer nor a hunt names a win that it couldn't deliver"
 test "a gentle computer announces a win that it can deliver, even just after a capture" {
   var session = gentle_green()
   expect session.greet().contains("\n1. Green: 15 over 16 to 17, capture\n")
-  expect session.say("16 2")[1..3] == [
+  expect say(edit session, "16 2")[1..3] == [
     "Green announces a forced win, by move 5 at the latest.",
     "3. Green: 11 over 7 to 3, +2 laps",
   ]
@@ -562,7 +555,7 @@ test "a gentle computer looks past a rough plan, and announces a gentle one" {
   var session = Session(start, :green, :bullfrog, is_gentle: true)
   expect session.greet()
     .contains("\nGreen announces a forced win, by move 3 at the latest.\n1. Green: 6 over 4 to 2, ")
-  expect session.say("3 1")[1..3] == [
+  expect say(edit session, "3 1")[1..3] == [
     "3. Green: 2 over 1 to 0, +2 laps",
     "Green wins, with a frog that went around the world 5 times!",
   ]
@@ -579,7 +572,7 @@ fn after_a_gentle_capture() -> Session {
 
 test "it does so just after a capture too" {
   var session = after_a_gentle_capture()
-  expect session.say("14 9")[1..3] == [
+  expect say(edit session, "14 9")[1..3] == [
     "Green announces a forced win, by move 3 at the latest.",
     "3. Green: 10 over 9 to 8, +2 laps",
   ]
@@ -587,19 +580,19 @@ test "it does so just after a capture too" {
 
 test "and so does a hunt, on the player's turn" {
   var session = after_a_gentle_capture()
-  expect session.say("hunt") == [
+  expect say(edit session, "hunt") == [
     "Green can force a win by move 3. Type \"proof\" to see how.",
     "Green announces a forced win, by move 3 at the latest.",
   ]
-  expect session.say("9 1")[1] == "3. Green: 10 over 7 to 4, +2 laps"
+  expect say(edit session, "9 1")[1] == "3. Green: 10 over 7 to 4, +2 laps"
 }
 
 test "a review leaves out the capture that a gentle computer passed up" {
   var session = gentle_green()
   _ = session.greet()
-  _ = session.say("16 11")
-  while session.game.position.moves().last() is some(move) { _ = session.say(as_typed(move)) }
-  listed = session.say("review 3")
+  _ = say(edit session, "16 11")
+  while session.game.position.moves().last() is some(move) { _ = say(edit session, as_typed(move)) }
+  listed = say(edit session, "review 3")
   expect listed.any(line => line.starts_with("  2 over 6 to 10  ("))
   expect not listed.any(line => line.contains("capture"))
 }
@@ -640,5 +633,3 @@ test "whatever is typed, the replies are whole lines and the turn comes back" (
     expect not session.game.is_computers_turn()
   }
 }
-
-fn as_typed(move: Move) -> Text { "{move.from} {move.over}" }

@@ -3,6 +3,7 @@
 import random
 import ./game { Level }
 import ./model
+import ./player { as_typed, reply_to }
 import ./proof_search
 import ./rules { Frog, Move, Position, Team }
 import ./session { Session }
@@ -93,10 +94,6 @@ fn number_in(word: Str) -> Int {
   word.trim_chars(ascii_set(".,")).to_int() else panic("no number")
 }
 
-fn reply_to(edit session: Session, line: Str) -> Text {
-  session.respond(line) else panic("the session ended")
-}
-
 // What the player types before a move.
 type Detour = nothing | hunt | undo | new
 
@@ -148,7 +145,7 @@ fn play_and_listen(
     }
 
     before_moves.push(listener)
-    reply = reply_to(edit session, "{move.from} {move.over}")
+    reply = reply_to(edit session, as_typed(move))
     expect reply.cut_text(": ").1 is some(rest)
       and rest.starts_with("{move.from} over {move.over} to ")
     listener.hear(reply)
