@@ -2,9 +2,9 @@
 import random
 import ./display
 import ./model
-import ./player { as_typed, reply_to }
+import ./player { Detour, Onlooker, as_typed, number_in, reply_to }
 import ./proof_search
-import ./rules { Move, Position, Team }
+import ./rules { Move, Team }
 import ./session { Session }
 
 // The team and the move that `proof` names.
@@ -13,19 +13,9 @@ data NamedWin { winner: Team, by_move: Int }
 // What a player knows from reading the replies.
 type Follower {
   session: Session,
-  position: Position,
-  moves_heard: Int = 0,
+  onlooker: Onlooker,
   is_on_plan: Bool = false,  // A win has been found, and its winner hasn't strayed since.
   named: NamedWin? = none,
-}
-
-fn number_in(word: Str) -> Int {
-  word.trim_chars(ascii_set(".,")).to_int() else panic("no number")
-}
-
-fn move_in(line: Str) -> Move? {
-  [_, _, from, "over", over, "to", ..] = line.words().list() else return none
-  Move { from: number_in(from), over: number_in(over) }
 }
 
 fn Follower.hear(edit self, reply: Str) {
@@ -34,16 +24,15 @@ fn Follower.hear(edit self, reply: Str) {
         or line.contains(" win, by ")
         or line.contains(" win by ") {
       @is_on_plan = true
-    } else if move_in(line) is some(move) {
-      @position = @position.after(move)
-      @moves_heard += 1
+    } else if @onlooker.read_move(line) is some(move) {
+      @onlooker.follow(move)
     }
   }
 }
 
 // Returns the proof's first move, which has to be the game's next one. Its win is never put off.
 fn Follower.read_proof(edit self) -> Move {
-  heading = "Before move {@moves_heard + 1}:\n\n{display.board(@position)}\n"
+  heading = "Before move {@onlooker.moves_heard + 1}:\n\n{display.board(@onlooker.position)}\n"
   shown = reply_to(edit @session, "proof")
   expect shown.starts_with(heading)
   [summary, first, ..] = shown[heading.size..].lines() else panic("the proof is too short")
@@ -55,24 +44,22 @@ fn Follower.read_proof(edit self) -> Move {
   }
 
   @named = NamedWin { winner, by_move }
-  move_in(first) else panic("no move is shown")
+  @onlooker.read_move(first) else panic("no move is shown")
 }
 
-// What the player does at a turn. Otherwise the winner plays the proof's move, and the loser any.
-type Detour = nothing | hunt | undo
-
-// Returns how many moves were taken from a proof.
+// Once a win has been found, its winner plays the proof's move, and the loser any. Returns how many
+// moves were taken from a proof.
 fn follow_proofs(seed: Int, computer: Team?, is_gentle: Bool, detours: [Detour]) -> Int {
   start = model.random_position(seed, quiet_moves: 2)
   var follower = Follower {
     session: Session(start, computer, :tadpole, is_gentle),
-    position: start,
+    onlooker: Onlooker { position: start },
   }
 
   var rng = random.new(seed), turns = 0, followed = 0
   var before_moves = List<Follower>()
   follower.hear(follower.session.greet())
-  while rng.choice(follower.position.moves()) is some(any_move) {
+  while rng.choice(follower.onlooker.position.moves()) is some(any_move) {
     detour = detours.get(turns) else :nothing
     turns += 1
     if detour == :undo and before_moves.pop() is some(earlier) {
@@ -81,8 +68,16 @@ fn follow_proofs(seed: Int, computer: Team?, is_gentle: Bool, detours: [Detour])
       continue
     }
 
+    if detour == :new {
+      follower = Follower { session: follower.session, onlooker: Onlooker { position: start } }
+      follower.hear(reply_to(edit follower.session, "new"))
+      before_moves.clear()
+      continue
+    }
+
     // A hunt that ends as unknown takes seconds.
-    if detour == :hunt and proof_search.hunt(follower.position, 5_000).verdict is :forced(_) {
+    if detour == :hunt
+        and proof_search.hunt(follower.onlooker.position, 5_000).verdict is :forced(_) {
       if follower.is_on_plan { _ = follower.read_proof() }
       follower.hear(reply_to(edit follower.session, "hunt"))
     }
@@ -90,13 +85,14 @@ fn follow_proofs(seed: Int, computer: Team?, is_gentle: Bool, detours: [Detour])
     var move = any_move
     if follower.is_on_plan {
       shown = follower.read_proof()
-      if follower.named?.winner == follower.position.to_move {
+      if follower.named?.winner == follower.onlooker.position.to_move {
         move = shown
         followed += 1
       } else {
-        expect reply_to(edit follower.session, "proof {as_typed(move)}").contains(
-          "\n  {display.numbered_move(follower.moves_heard + 1, follower.position, move)}  (your try)\n"
-        )
+        onlooker = follower.onlooker
+        tried = display.numbered_move(onlooker.moves_heard + 1, onlooker.position, move)
+        expect reply_to(edit follower.session, "proof {as_typed(move)}")
+          .contains("\n  {tried}  (your try)\n")
       }
     }
 
@@ -105,8 +101,8 @@ fn follow_proofs(seed: Int, computer: Team?, is_gentle: Bool, detours: [Detour])
   }
 
   if follower.named is some(named) {
-    expect model.winner_within(follower.position, 0) == named.winner
-    expect follower.moves_heard <= named.by_move
+    expect model.winner_within(follower.onlooker.position, 0) == named.winner
+    expect follower.onlooker.moves_heard <= named.by_move
   }
 
   followed

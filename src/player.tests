@@ -1,5 +1,5 @@
 // Helpers for the tests that type at the program and read its replies, as a player would.
-import ./rules { Move }
+import ./rules { Move, Position }
 import ./session { Session }
 
 pub fn reply_to(edit session: Session, line: Str) -> Text {
@@ -30,3 +30,28 @@ pub fn without_pictures(text: Str) -> List<Text> {
 
   lines
 }
+
+pub fn number_in(word: Str) -> Int {
+  word.trim_chars(ascii_set(".,")).to_int() else panic("no number")
+}
+
+// Keeps a board of its own, and counts the moves, from the printed text alone.
+pub data Onlooker { position: Position, moves_heard: Int = 0 }
+
+// Returns the move that a line tells of, if any. It has to be printed as the game's next one.
+pub fn Onlooker.read_move(self, line: Str) -> Move? {
+  [number, team, from, "over", over, "to", landing, ..] = line.words().list() else return none
+  move = Move { from: number_in(from), over: number_in(over) }
+  expect number == "{@moves_heard + 1}."
+  expect team == if @position.to_move == :green { "Green:" } else { "Red:" }
+  expect number_in(landing) == (2 * move.over - move.from).floor_mod(19)
+  move
+}
+
+pub fn Onlooker.follow(edit self, move: Move) {
+  @position = @position.after(move)
+  @moves_heard += 1
+}
+
+// What the player types before a move, in a drawn game.
+pub type Detour = nothing | hunt | undo | new

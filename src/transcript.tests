@@ -3,20 +3,19 @@
 import random
 import ./game { Level }
 import ./model
-import ./player { as_typed, reply_to }
+import ./player { Detour, Onlooker, as_typed, number_in, reply_to }
 import ./proof_search
-import ./rules { Frog, Move, Position, Team }
+import ./rules { Frog, Position, Team }
 import ./session { Session }
 
 data Promise { made_after: Int, by_move: Int }
 
 // What a player knows from reading the replies.
 type Listener {
-  position: Position,
+  onlooker: Onlooker,
   computer: Team,
   is_gentle: Bool,
   has_computer_just_captured: Bool = false,
-  moves_heard: Int = 0,
   move_lines: List<Text> = [],
   last_to_vault: Frog? = none,
   promise: Promise? = none,
@@ -29,7 +28,7 @@ type Listener {
 
 // Any words that name a move for the computer's win are a promise, and it never changes.
 fn Listener.hear_promise(edit self, by_move: Int) {
-  promise = @promise else Promise { made_after: @moves_heard, by_move }
+  promise = @promise else Promise { made_after: @onlooker.moves_heard, by_move }
   expect promise.by_move == by_move
   @promise = promise
 }
@@ -45,26 +44,21 @@ fn Listener.hear(edit self, reply: Str) {
       @hear_promise(number_in(rest.cut(' ').0))
     } else if line.starts_with("{name}'s hunt ") or line.starts_with("{name} has found ") {
       expect @promise is none
-    } else if line.words().list() is [number, team, from, "over", over, "to", landing, ..] {
-      move = Move { from: number_in(from), over: number_in(over) }
-      @moves_heard += 1
+    } else if @onlooker.read_move(line) is some(move) {
       @move_lines.push(line)
-      expect number == "{@moves_heard}."
-      expect team == if @position.to_move == :green { "Green:" } else { "Red:" }
-      expect number_in(landing) == (2 * move.over - move.from).floor_mod(19)
       if @promise is not none {
         @promised_moves.push(line)
-        if @position.to_move != @computer { @defenses.push("{from} {over}") }
+        if @onlooker.position.to_move != @computer { @defenses.push(as_typed(move)) }
       }
 
-      if @position.to_move == @computer {
+      if @onlooker.position.to_move == @computer {
         captures = line.ends_with(", capture")
         expect not (@is_gentle and @has_computer_just_captured and captures)
         @has_computer_just_captured = captures
       }
 
-      @position = @position.after(move)
-      @last_to_vault = @position.ring[move.landing()]
+      @onlooker.follow(move)
+      @last_to_vault = @onlooker.position.ring[move.landing()]
     } else if line.cut_text(" went around the world ").1 is some(rest) {
       expect @last_to_vault is some(frog) and rest == "{frog.laps} times!"
     }
@@ -90,13 +84,6 @@ fn Listener.hear_review(self, reply: Str) {
   }
 }
 
-fn number_in(word: Str) -> Int {
-  word.trim_chars(ascii_set(".,")).to_int() else panic("no number")
-}
-
-// What the player types before a move.
-type Detour = nothing | hunt | undo | new
-
 // A hunt that ends as unknown takes seconds, so test/run.sh tries those.
 fn is_quick_to_hunt(position: Position) -> Bool {
   proof_search.hunt(position, Level.frog.budget).verdict is :forced(_)
@@ -112,11 +99,11 @@ fn play_and_listen(
 ) -> Promise? {
   start = model.random_position(seed, quiet_moves: 2)
   var session = Session(start, computer, level, is_gentle)
-  var listener = Listener { position: start, computer, is_gentle }
+  var listener = Listener { onlooker: Onlooker { position: start }, computer, is_gentle }
   var rng = random.new(seed), reply = session.greet()
   var before_moves = List<Listener>(), detours_left = detours
   listener.hear(reply)
-  while rng.choice(listener.position.moves()) is some(move) {
+  while rng.choice(listener.onlooker.position.moves()) is some(move) {
     expect reply.ends_with("\n{computer.opponent().title} to move.\n")
     if listener.promise is some(promise) {
       expect reply_to(edit session, "hunt")
@@ -127,7 +114,7 @@ fn play_and_listen(
     if not detours_left.is_empty() { detours_left = detours_left[1..] }
     match detour {
       :nothing => {}
-      :hunt => if is_quick_to_hunt(listener.position) {
+      :hunt => if is_quick_to_hunt(listener.onlooker.position) {
         listener.hear(reply_to(edit session, "hunt"))
       }
       :undo => if before_moves.pop() is some(earlier) {
@@ -137,7 +124,7 @@ fn play_and_listen(
       }
       :new => {
         reply = reply_to(edit session, "new")
-        listener = Listener { position: start, computer, is_gentle }
+        listener = Listener { onlooker: Onlooker { position: start }, computer, is_gentle }
         listener.hear(reply)
         before_moves.clear()
         continue
@@ -151,11 +138,11 @@ fn play_and_listen(
     listener.hear(reply)
   }
 
-  winner = model.winner_within(listener.position, 0) else panic("the game stopped early")
+  winner = model.winner_within(listener.onlooker.position, 0) else panic("the game stopped early")
   expect reply.contains("\n{winner.title} wins, ")
   listener.hear_review(reply_to(edit session, "review"))
   promise = try listener.promise
-  expect winner == computer and listener.moves_heard <= promise.by_move
+  expect winner == computer and listener.onlooker.moves_heard <= promise.by_move
 
   // The proof starts where the promise was made, and its longest defense lasts to the named move.
   shown = reply_to(edit session, "proof")
