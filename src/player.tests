@@ -1,6 +1,12 @@
 // Helpers for the tests that type at the program and read its replies, as a player would.
+import ./notation { parse_position }
 import ./rules { Move, Position }
 import ./session { Session }
+
+// Red can force a win by move 4, which the tadpole doesn't find by itself.
+pub const lost_for_green = "10 12 / 7+1 11+2 17+2"
+
+pub fn against_red(position: Str) -> Session { Session(parse_position(position), :red, :frog) }
 
 pub fn reply_to(edit session: Session, line: Str) -> Text {
   session.respond(line) else panic("the session ended")

@@ -18,7 +18,7 @@ const nothing_to_undo = "There's no move of yours to take back."
 
 pub type Session {
   first_position: Position,
-  game: Game,
+  pub readonly game: Game,
   level: Level,
   history: History = History(),
 }
