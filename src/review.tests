@@ -2,10 +2,11 @@
 import random
 import ./display
 import ./game { Game }
+import ./help
 import ./model { Manner }
 import ./notation { parse_position }
 import ./openings
-import ./player { reply_to, say_all }
+import ./player { reply_to, say, say_all }
 import ./review
 import ./rules { Position, Team }
 import ./session { Session }
@@ -21,6 +22,44 @@ fn vaults(edit session: Session, number: Int) -> Text {
   reply = reply_to(edit session, "review {number}")
   [_, _, list] = reply.split_text("\n\n").list() else panic("no board")
   list.strip_suffix("\n") else panic("no whole line")
+}
+
+// Returns the verdict that plain minimax gives on the position after move `number`.
+fn model_verdict(next: Position, number: Int, computer: Team, manner: Manner) -> Text? {
+  for moves in 0..=5 {
+    winner = model.winner_within(next, moves, computer, manner) else continue
+    return "{if winner == next.to_move { "loses" } else { "wins" }} by move {number + moves}"
+  }
+
+  none
+}
+
+test "a review waits for the end of the game, and then needs one move's number" {
+  var session = Session(openings.position(1), :red, :frog)
+  for move in ["8 18", "9 1", "12 11"] {
+    for line in ["review", "review 1", "review 9", "review x"] {
+      expect say(edit session, line) == ["A review has to wait until the game is over."]
+    }
+
+    expect say(edit session, "review 1 2") == [help.hint]
+    _ = say(edit session, move)
+  }
+
+  for word in ["0", "7", "-1", "x"] {
+    expect say(edit session, "review {word}") == ["The moves are numbered from 1 to 6."]
+  }
+
+  expect say(edit session, "review 1 2") == [help.hint]
+  _ = say(edit session, each("undo", "retry 5", "new"))
+  expect say(edit session, "review") == ["A review has to wait until the game is over."]
+}
+
+test "a review changes nothing" {
+  var session = Session(openings.position(1), :red, :frog)
+  _ = say_all(edit session, "8 18, 9 1, 12 11")
+  before = copy session
+  _ = say(edit session, each("review", "review 3", "review 6", "review 7"))
+  expect session == before
 }
 
 test "a review shows the move that lost the game" {
@@ -287,16 +326,6 @@ test "the captures that a gentle computer wasn't allowed are neither counted nor
       17 over 14 to 11, +2 laps  (loses by move 5)
       17 over 15 to 13, +2 laps  (loses by move 5)
     """
-}
-
-// Returns the verdict that plain minimax gives on the position after move `number`.
-fn model_verdict(next: Position, number: Int, computer: Team, manner: Manner) -> Text? {
-  for moves in 0..=5 {
-    winner = model.winner_within(next, moves, computer, manner) else continue
-    return "{if winner == next.to_move { "loses" } else { "wins" }} by move {number + moves}"
-  }
-
-  none
 }
 
 test "a gentle game's review lists the vaults that were open, and judges them as minimax does" {

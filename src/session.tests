@@ -1,4 +1,5 @@
-import ./player { against_red, as_typed, lost_for_green, say, say_all }
+// These tests cover moves, the simple commands and new games. Other subjects have their own files.
+import ./player { against_red, as_typed, say, say_all }
 
 test "the computer answers a move, and says that its unfinished search is unknown" {
   var session = against_red("1 5 8 16 / 3 7 10 18")
@@ -76,160 +77,6 @@ test "a frog that wins with five laps is said to have five" {
     == "Green wins, with a frog that went around the world 5 times!"
 }
 
-test "undo keeps what a hunt announced before the move, and takes back what it announced after" {
-  set_time_limit(120s)
-  var session = Session(openings.position(2), :red, :frog)
-  _ = say_all(edit session, "8 5, hunt")
-  for _ in 0..2 {
-    expect say(edit session, "9 5")
-      == ["3. Green: 9 over 5 to 1, +2 laps", "4. Red: 6 over 0 to 13, +1 lap", "Green to move."]
-    _ = say(edit session, "undo")
-  }
-
-  _ = say(edit session, "undo")
-  expect say(edit session, "proof") == ["No forced win has been found in this game."]
-  _ = say(edit session, "8 5")
-  expect say(edit session, "9 5")[1..3] == [
-    "Red's hunt for a forced win: unknown (stopped after 20,001 positions).",
-    "4. Red: 2 over 1 to 0, +2 laps, capture",
-  ]
-}
-
-test "undo takes back a blunder, along with the announcement that it led to" {
-  var session = against_red("1 2 / 17 18+4")
-  expect say(edit session, "undo") == ["There's no move of yours to take back."]
-  expect say(edit session, "1 2").has("Red announces a forced win, by move 2 at the latest.")
-  expect say(edit session, "2 3") == ["The game is over."]
-  expect say(edit session, "undo") == ["Green to move."]
-  expect session == against_red("1 2 / 17 18+4")
-}
-
-test "undo keeps a win that was found before the move, and drops one that was found after it" {
-  var session = Session(notation.parse_position("2 5 9 / 3 6 18"), none, :frog)
-  _ = say(edit session, "hunt")
-  first_proof = say(edit session, "proof")
-  expect first_proof[0] == "Before move 1:"
-
-  _ = say_all(edit session, "2 3, hunt")
-  expect say(edit session, "proof")[0] == "Before move 2:"
-  _ = say(edit session, "undo")
-  expect say(edit session, "proof") == first_proof
-}
-
-test "undo takes back one move at a time, whatever was asked in between" {
-  var session = Session(notation.parse_position("2 5 9 / 3 6 18"), none, :frog)
-  var earlier = List<Session>()
-  for move in ["9 6", "18 2", "3 2", "5 6"] {
-    _ = say_all(edit session, "hunt, proof, moves, board")
-    earlier.push(session)
-    _ = say(edit session, move)
-  }
-
-  expect session.game.moves_played() == 4
-  while earlier.pop() is some(expected) {
-    _ = say(edit session, "undo")
-    expect session == expected
-  }
-}
-
-test "undo keeps an announcement that was made before the move" {
-  var session = Session(notation.parse_position("2 5 9 / 3 6 18"), :green, :frog)
-  _ = session.greet()
-  announced = copy session
-  _ = say(edit session, as_typed(each(announced.game.position.moves())))
-  _ = say(edit session, "undo")
-  expect session == announced
-  expect say(edit session, "proof")[1].starts_with("Green wins by move 7. ")
-}
-
-test "a retry goes back to just before a move, and forgets the win that came after it" {
-  var session = Session(openings.position(1), :red, :frog)
-  _ = say(edit session, "8 18")
-  before = copy session
-  _ = say_all(edit session, "9 1, 12 11")
-  expect session.game.position.is_over()
-  expect session.respond(each("retry 3", " RETRY  03 ", "retry +3")) == before.view()
-  expect session == before
-  expect say(edit session, "proof") == ["No forced win has been found in this game."]
-}
-
-test "a retry keeps what a hunt announced before the move" {
-  var session = Session(notation.parse_position(lost_for_green), :red, :tadpole)
-  _ = say_all(edit session, "hunt, 10 12, 12 5")
-  expect say(edit session, "retry 1") == ["Green to move."]
-  expect say(edit session, "10 12")
-    == ["1. Green: 10 over 12 to 14", "2. Red: 17 over 11 to 5, +2 laps", "Green to move."]
-}
-
-test "a retry does and prints what enough undos would, for any move that a person made" {
-  computer = each<Team?>(:green, :red, none)
-  var session = Session(openings.position(each(1..=8)), computer, :tadpole)
-  _ = session.greet()
-  var numbers = List<Int>()
-  while session.game.position.moves().last() is some(move) {
-    numbers.push(session.game.moves_played() + 1)
-    _ = say(edit session, as_typed(move))
-
-    var undone = copy session
-    for number in reverse numbers {
-      var retried = copy session
-      expect retried.respond("retry {number}") == undone.respond("undo")
-      expect retried == undone
-    }
-  }
-}
-
-test "a refused retry gets the first reason that fits, and changes nothing" {
-  var session = Session(openings.position(1), :green, :tadpole)
-  _ = session.greet()
-  var before = copy session
-  for word in ["1", "2", "x"] {
-    expect say(edit session, "retry {word}") == ["There's no move of yours to take back."]
-  }
-
-  expect say(edit session, "retry") == [help.hint] and say(edit session, "retry 1 2") == [help.hint]
-  expect session == before
-
-  _ = say(edit session, "3 7")
-  before = session
-  for word in ["0", "4", "-1", "x", "2.", "99999999999999999999"] {
-    expect say(edit session, "retry {word}") == ["The moves are numbered from 1 to 3."]
-  }
-
-  expect say(edit session, "retry 1") == ["Move 1 was the computer's."]
-  expect say(edit session, "retry 3") == ["Move 3 was the computer's."]
-  expect say(edit session, "retry") == [help.hint] and say(edit session, "retry 2 2") == [help.hint]
-  expect session == before
-}
-
-test "a review waits for the end of the game, and then needs one move's number" {
-  var session = Session(openings.position(1), :red, :frog)
-  for move in ["8 18", "9 1", "12 11"] {
-    for line in ["review", "review 1", "review 9", "review x"] {
-      expect say(edit session, line) == ["A review has to wait until the game is over."]
-    }
-
-    expect say(edit session, "review 1 2") == [help.hint]
-    _ = say(edit session, move)
-  }
-
-  for word in ["0", "7", "-1", "x"] {
-    expect say(edit session, "review {word}") == ["The moves are numbered from 1 to 6."]
-  }
-
-  expect say(edit session, "review 1 2") == [help.hint]
-  _ = say(edit session, each("undo", "retry 5", "new"))
-  expect say(edit session, "review") == ["A review has to wait until the game is over."]
-}
-
-test "a review changes nothing" {
-  var session = Session(openings.position(1), :red, :frog)
-  _ = say_all(edit session, "8 18, 9 1, 12 11")
-  before = copy session
-  _ = say(edit session, each("review", "review 3", "review 6", "review 7"))
-  expect session == before
-}
-
 test "a new game keeps nothing of the old one" {
   var session = against_red("1 2 / 17 18+4")
   _ = say(edit session, "1 2")
@@ -262,91 +109,7 @@ test "another opening keeps them too, and is where the next new game starts" {
   expect say(edit session, "new") == said
 }
 
-test "a gentle computer stays gentle in another opening" {
-  var session = Session(openings.position(2), :red, :tadpole, is_gentle: true)
-  _ = say(edit session, "new 1")
-  expect session == Session(openings.position(1), :red, :tadpole, is_gentle: true)
-}
-
-// Green can force a win from here, but only by capturing twice running against some defenses.
-fn gentle_green() -> Session {
-  start = notation.parse_position("2+2 11+1 12+2 15+2 / 16+2 17+3 18+1")
-  Session(start, :green, :frog, is_gentle: true)
-}
-
-test "neither a gentle computer nor a hunt names a win that it couldn't deliver" {
-  var session = gentle_green()
-  expect session.greet()
-    .contains("\nGreen's hunt for a forced win: unknown (stopped after 1,117 positions).\n")
-  expect say(edit session, "hunt")
-    == ["The hunt for a forced win: unknown (stopped after 932 positions)."]
-  expect say(edit session, "proof") == ["No forced win has been found in this game."]
-
-  // 11 over 18 would now capture again, and win.
-  expect say(edit session, "16 11") == [
-    "2. Red: 16 over 11 to 6, +2 laps",
-    "Green's hunt for a forced win: unknown (stopped after 47 positions).",
-    "3. Green: 2 over 6 to 10",
-    "Red to move.",
-  ]
-}
-
-test "a gentle computer announces a win that it can deliver, even just after a capture" {
-  var session = gentle_green()
-  expect session.greet().contains("\n1. Green: 15 over 16 to 17, capture\n")
-  expect say(edit session, "16 2")[1..3] == [
-    "Green announces a forced win, by move 5 at the latest.",
-    "3. Green: 11 over 7 to 3, +2 laps",
-  ]
-}
-
-test "a gentle computer looks past a rough plan, and announces a gentle one" {
-  start = notation.parse_position("4 6+1 1 / 2+1 15+1 3+1")
-  var session = Session(start, :green, :bullfrog, is_gentle: true)
-  expect session.greet()
-    .contains("\nGreen announces a forced win, by move 3 at the latest.\n1. Green: 6 over 4 to 2, ")
-  expect say(edit session, "3 1")[1..3] == [
-    "3. Green: 2 over 1 to 0, +2 laps",
-    "Green wins, with a frog that went around the world 5 times!",
-  ]
-}
-
-// Green captures on its first move, and can then win by move 3 without capturing again.
-fn after_a_gentle_capture() -> Session {
-  start = notation.parse_position("16+1 1+1 7+2 / 9+2 10+3 14+0 13+1")
-  var session = Session(start, :green, :tadpole, is_gentle: true)
-  expect session.greet()
-    .contains("(stopped after 307 positions).\n1. Green: 16 over 13 to 10, +2 laps, capture\n")
-  session
-}
-
-test "it does so just after a capture too" {
-  var session = after_a_gentle_capture()
-  expect say(edit session, "14 9")[1..3] == [
-    "Green announces a forced win, by move 3 at the latest.",
-    "3. Green: 10 over 9 to 8, +2 laps",
-  ]
-}
-
-test "and so does a hunt, on the player's turn" {
-  var session = after_a_gentle_capture()
-  expect say(edit session, "hunt") == [
-    "Green can force a win by move 3. Type \"proof\" to see how.",
-    "Green announces a forced win, by move 3 at the latest.",
-  ]
-  expect say(edit session, "9 1")[1] == "3. Green: 10 over 7 to 4, +2 laps"
-}
-
-test "a review leaves out the capture that a gentle computer passed up" {
-  var session = gentle_green()
-  _ = session.greet()
-  _ = say(edit session, "16 11")
-  while session.game.position.moves().last() is some(move) { _ = say(edit session, as_typed(move)) }
-  listed = say(edit session, "review 3")
-  expect listed.any(line => line.starts_with("  2 over 6 to 10  ("))
-  expect not listed.any(line => line.contains("capture"))
-}
-
+// One line that a player might type.
 type Step =
   | allowed_move(u8)
   | any_move(Move)
