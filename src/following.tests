@@ -118,7 +118,7 @@ test "proof starts from the real board, and whoever follows it wins by the move 
   _ = follow_proofs(seed, computer, is_gentle, detours)
 }
 
-test "that includes wins that take several moves, against the computer or another person" {
+test "following proof delivers wins of several moves, against the computer or another person" {
   set_time_limit(120s)
   computer = each<Team?>(:red, none)
   hunts = List.filled(20, Detour.hunt)

@@ -57,7 +57,7 @@ test "an announced win is delivered on time against every defense" {
   expect games > 1000 and longest >= 7
 }
 
-test "so is one that a hunt finds on the defender's turn" {
+test "a win that a hunt finds on the defender's turn is delivered on time against every defense" {
   set_time_limit(120s)
   var games = 0, longest = 0
   for seed in 0..120 {

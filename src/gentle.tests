@@ -62,7 +62,7 @@ test "a gentle computer looks past a rough plan, and announces a gentle one" {
   ]
 }
 
-test "it does so just after a capture too" {
+test "a gentle computer looks past a rough plan just after a capture" {
   var session = after_a_gentle_capture()
   expect say(edit session, "14 9")[1..3] == [
     "Green announces a forced win, by move 3 at the latest.",
@@ -70,7 +70,7 @@ test "it does so just after a capture too" {
   ]
 }
 
-test "and so does a hunt, on the player's turn" {
+test "a hunt on the player's turn looks past a gentle computer's rough plan" {
   var session = after_a_gentle_capture()
   expect say(edit session, "hunt") == [
     "Green can force a win by move 3. Type \"proof\" to see how.",

@@ -1,11 +1,11 @@
 import ./model
 import ./notation { parse_position }
 
-test "it takes a frog when nothing else is at stake" {
+test "the lookahead takes a frog when nothing else is at stake" {
   expect best_move(parse_position("1 2 / 4 7 9"), 1) == Move { from: 1, over: 4 }
 }
 
-test "within its depth, it never misses a win or walks into a loss" {
+test "within its depth, the lookahead never misses a win or walks into a loss" {
   position = model.random_position(each(0..100), quiet_moves: each(0, 2))
   depth = each(1..=4)
   next = position.after(best_move(position, depth))
@@ -20,14 +20,14 @@ fn plain_score(position: Position, depth: Int) -> Int {
     else panic("no move")
 }
 
-test "pruning never changes its choice, which is the first of the best moves" {
+test "pruning never changes the lookahead's choice, which is the first of the best moves" {
   position = model.random_position(each(0..40), quiet_moves: 2)
   depth = each(1..=3)
   plain_choice = position.moves().min_by(move => plain_score(position.after(move), depth - 1))
   expect best_move(position, depth) == plain_choice
 }
 
-test "when it may not capture, it picks the first of the best vaults to an empty meridian" {
+test "a lookahead that may not capture picks the first of the best vaults to an empty meridian" {
   position = model.random_position(each(0..40), quiet_moves: each(0, 2))
   depth = each(1..=3)
   quiet_moves = position.moves().filter(move => position.ring[move.landing()] is none)
@@ -35,13 +35,13 @@ test "when it may not capture, it picks the first of the best vaults to an empty
   expect best_move(position, depth, may_capture: false) == plain_choice
 }
 
-test "when it may not capture, it passes up even a capture that would win" {
+test "a lookahead that may not capture passes up even a capture that would win" {
   position = parse_position("1 2 / 4 7")
   expect position.after(best_move(position, 1)).is_over()
   expect position.after(best_move(position, 1, may_capture: false)).frog_count(:red) == 2
 }
 
-test "it counts frogs, and values laps more when one frog has them all" {
+test "an estimate counts frogs, and values laps more when one frog has them all" {
   expect estimate(parse_position("1 2 3 / 4 7")) == frog_value
   expect estimate(parse_position("1+4 2 / 4+2 7+2")) > 0
 }

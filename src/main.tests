@@ -2,7 +2,7 @@
 import server/scenarios { CommandResult, run_command }
 import ./player { without_pictures }
 
-test "it plays until quit or the end of the input" with scenarios {
+test "the program plays until quit or the end of the input" with scenarios {
   scenarios.run(main, autostart: false, () => {
     ended = run_command("--computer off --opening 2", input: "0 5\r\n5 6")
     expect ended.exit_code == 0
@@ -105,7 +105,8 @@ test "the player's captures don't hold a gentle computer back, and aren't held b
   })
 }
 
-test "a capture that undo takes back doesn't count, and one that still stands does" with scenarios {
+test "a capture that undo takes back doesn't hold back a gentle Red, and one that stands does"
+    with scenarios {
   scenarios.run(main, autostart: false, () => {
     expect moves_played(
       "--gentle --level tadpole --opening 1",
@@ -124,7 +125,8 @@ test "a capture that undo takes back doesn't count, and one that still stands do
   })
 }
 
-test "so it is with retry, and when the gentle computer is Green" with scenarios {
+test "a capture that retry takes back doesn't hold back a gentle Green, and one that stands does"
+    with scenarios {
   scenarios.run(main, autostart: false, () => {
     expect moves_played(
       "--gentle --level tadpole --opening 7 --computer green",

@@ -113,7 +113,7 @@ test "the computer's smaller search doesn't swap the player's quick win for a sl
   expect say(edit session, "proof") == whole
 }
 
-test "nor does another hunt, which names the move of the plan that stays" {
+test "a second hunt that finds a slower win keeps the quick one, and names its move" {
   set_time_limit(120s)
   var session = Session(parse_position("5+1 7 15+1 16 / 0 8+1 9 10"), none, :frog)
   _ = say_all(edit session, "hunt, 5 0")

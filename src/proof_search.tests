@@ -1,7 +1,7 @@
 import ./model
 import ./notation { parse_position }
 
-test "it finds the quickest win that plain minimax does, and claims none quicker" {
+test "a hunt finds the quickest win that plain minimax does, and claims none quicker" {
   position = model.random_position(each(0..60), quiet_moves: each(0, 2))
   report = hunt(position, 50_000)
   for moves in 1..=4 {

@@ -98,7 +98,7 @@ test "a review shows the move that lost the game" {
     """
 }
 
-test "it shows a win that was let slip, and looks six moves ahead at the lowest level too" {
+test "a review shows a win that was let slip, and looks six moves ahead at the lowest level too" {
   var session = Session(openings.position(4), :red, :tadpole)
   _ = say_all(edit session, "15 4, 12 4, 15 14, 0 13, 7 4, 4 1")
   expect summary(edit session) == """
@@ -144,7 +144,7 @@ test "it shows a win that was let slip, and looks six moves ahead at the lowest 
     """
 }
 
-test "it counts the computer's announcement, where six moves show nothing" {
+test "a review counts the computer's announcement, where six moves show nothing" {
   var session = Session(openings.position(5), :red, :frog)
   _ = say_all(edit session, "15 2, 8 2, 14 15, 15 16, 2 1, 0 17")
   expect summary(edit session) == """
@@ -164,7 +164,7 @@ test "it counts the computer's announcement, where six moves show nothing" {
     """
 }
 
-test "it counts an announcement that a hunt made" {
+test "a review counts an announcement that a hunt made" {
   set_time_limit(120s)
   var session = Session(openings.position(2), :red, :frog)
   _ = say_all(edit session, "8 5, hunt, 9 5, 0 1, 18 1, 3 0, 1 7")
@@ -202,7 +202,7 @@ test "it counts an announcement that a hunt made" {
     """
 }
 
-test "it reviews a game between two people" {
+test "a game between two people can be reviewed" {
   set_time_limit(120s)
   var session = Session(openings.position(2), none, :frog)
   _ = say_all(edit session, "8 9, 6 5, 9 5, hunt, 4 1, 0 18, 14 17, 10 15, 5 1, 1 18")
@@ -223,7 +223,7 @@ test "it reviews a game between two people" {
     """
 }
 
-test "it counts an announcement that came before the first move" {
+test "a review counts an announcement that came before the first move" {
   var session = Session(parse_position("2 5 9 / 3 6 18"), :green, :frog)
   _ = session.greet()
   _ = say_all(edit session, "18 2, 5 6, 6 2")
@@ -265,7 +265,7 @@ test "the review of a move starts with its board, laid out as in a proof" {
   expect reply_to(edit session, "review 6") == "{heading}{vaults(edit session, 6)}\n"
 }
 
-test "moves and announcements that were taken back don't count" {
+test "a review doesn't count moves and announcements that were taken back" {
   detour = each("8 5, undo", "8 5, retry 1", "8 5, new", "8 18, 9 1, 12 11, review, retry 1")
   var direct = Session(openings.position(1), :red, :frog)
   _ = say_all(edit direct, "8 18, 9 1, 12 11")

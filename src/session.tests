@@ -97,7 +97,7 @@ test "a new game keeps the computer's level and team" {
   expect session == first
 }
 
-test "another opening keeps them too, and is where the next new game starts" {
+test "another opening keeps the computer's level and team, and the next new game starts there" {
   var session = Session(openings.position(1), :green, :tadpole)
   _ = session.greet()
   said = say(edit session, "new 2")

@@ -164,7 +164,7 @@ test "what the player is told comes true" (seed: Int, computer: Team) {
   _ = play_and_listen(seed, computer, :tadpole)
 }
 
-test "it comes true whenever they hunt, undo or start again" (
+test "what the player is told comes true, whenever they hunt, undo or start again" (
   seed: Int,
   computer: Team,
   detours: List<Detour>,
@@ -173,7 +173,7 @@ test "it comes true whenever they hunt, undo or start again" (
   _ = play_and_listen(seed, computer, :tadpole, detours)
 }
 
-test "that includes long wins that are announced in the middle of a game" {
+test "long wins that are announced in the middle of a game come true" {
   promises = List.filled_by(40, seed => play_and_listen(seed, Team.all[seed % 2], :frog))
   long_and_late = promises.count(made => {
     made is some(promise) and promise.made_after >= 2 and promise.by_move >= promise.made_after + 5
@@ -182,7 +182,7 @@ test "that includes long wins that are announced in the middle of a game" {
   expect long_and_late > 0
 }
 
-test "that includes long wins that a hunt names before the computer has found them" {
+test "long wins that a hunt names before the computer has found them come true" {
   set_time_limit(120s)
   hunts = List.filled(20, Detour.hunt)
   var long_wins = 0
@@ -198,7 +198,7 @@ test "that includes long wins that a hunt names before the computer has found th
   expect long_wins > 0
 }
 
-test "a gentle computer keeps its word too, and never captures twice running" (
+test "a gentle computer keeps its word, and never captures twice running" (
   seed: Int,
   computer: Team,
   detours: List<Detour>,

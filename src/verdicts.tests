@@ -50,21 +50,21 @@ test "an announcement covers the move before it, and those played or open to the
   expect verdict_on(game, 7, 15, 17) == :loses(10)
 }
 
-test "it doesn't cover the vaults that the computer passed over" {
+test "an announcement doesn't cover the vaults that the computer passed over" {
   var game = Game(parse_position("2 5 9 / 3 6 18"), :green)
   _ = game.play_computer(:frog)
   expect verdict_on(game, 1, 9, 6) == :wins(7)
   expect verdict_on(game, 1, 9, 5) == :unknown
 }
 
-test "nor those that the player had at the move before it" {
+test "an announcement doesn't cover the player's other vaults at the move before it" {
   var game = Game(openings.position(1), :red)
   game.play_all("8 5")
   expect verdict_on(game, 1, 8, 5) == :loses(14)
   expect verdict_on(game, 1, 1, 5) == :unknown
 }
 
-test "after a hunt, it covers the computer's last move, and all of the player's next vaults" {
+test "a hunt's announcement covers the computer's last move, and all of the player's next vaults" {
   set_time_limit(120s)
   var game = Game(openings.position(2), :red)
   game.play_all("8 5")
