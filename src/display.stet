@@ -66,7 +66,7 @@ pub fn board_before(number: Int, position: Position) -> Text {
 pub fn move_text(position: Position, move: Move) -> Text {
   var text = "{move.from} over {move.over} to {move.landing()}"
   if move.laps() > 0 { text += ", +{Int(move.laps()).with_noun("lap", "laps")}" }
-  if position.ring[move.landing()] is not none { text += ", capture" }
+  if position.is_capture(move) { text += ", capture" }
   text
 }
 

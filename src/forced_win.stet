@@ -129,18 +129,20 @@ pub spec fn stays_gentle(plan: Plan, team: Team, position: Position, has_capture
   }
 }
 
-pub fn Plan.is_gentle(self, team: Team, position: Position, has_captured: Bool) -> Bool {
+// Says whether a restraint allows every move of a plan.
+pub fn Plan.is_gentle(self, position: Position, restraint: Restraint) -> Bool {
   decreases @length
 
-  claim result == stays_gentle(self, team, position, has_captured)
+  claim if restraint.team is some(team) {
+    result == stays_gentle(self, team, position, restraint.has_captured)
+  }
 
-  is_own_turn = position.to_move == team
   for branch in @branches {
-    if not position.allows(branch.move) or branch.rest.length >= @length { return false }
-    captures = is_own_turn and position.is_capture(branch.move)
-    if has_captured and captures { return false }
-    last_captured = if is_own_turn { captures } else { has_captured }
-    if not branch.rest.is_gentle(team, position.after(branch.move), last_captured) { return false }
+    move = branch.move
+    if not restraint.allows(position, move) or branch.rest.length >= @length { return false }
+    if not branch.rest.is_gentle(position.after(move), restraint.after(position, move)) {
+      return false
+    }
   }
 
   true

@@ -42,10 +42,11 @@ test "a plan is gentle unless its team captures on two of its own moves in a row
   // Every move but the first is a capture.
   start = parse_position("1 5 8 16 / 3 7 10 18")
   moves = parse_moves("1 8, 3 15, 15 7, 8 16") else panic("miswritten")
-  expect not line_of(moves).is_gentle(:red, start, has_captured: false)
-  expect line_of(moves[..3]).is_gentle(:red, start, has_captured: false)
-  expect not line_of(moves[..2]).is_gentle(:red, start, has_captured: true)
-  expect line_of(moves).is_gentle(:green, start, has_captured: each(false, true))
+  expect not line_of(moves).is_gentle(start, Restraint { team: :red, has_captured: false })
+  expect line_of(moves[..3]).is_gentle(start, Restraint { team: :red, has_captured: false })
+  expect not line_of(moves[..2]).is_gentle(start, Restraint { team: :red, has_captured: true })
+  expect line_of(moves)
+    .is_gentle(start, Restraint { team: :green, has_captured: each(false, true) })
 }
 
 test "one rough line is enough to make a plan not gentle" {
@@ -57,8 +58,9 @@ test "one rough line is enough to make a plan not gentle" {
     plan.branches.push(Branch { move, rest: line_of([finish]) })
   }
 
-  expect plan.is_gentle(:red, start, has_captured: false)
-  expect not plan.is_gentle(:red, start, has_captured: true)
+  expect plan.is_gentle(start, Restraint { team: :red, has_captured: false })
+  expect not plan.is_gentle(start, Restraint { team: :red, has_captured: true })
   plan.branches.retain(branch => branch.move.landing() != 16)
-  expect plan.branches.size > 1 and plan.is_gentle(:red, start, has_captured: true)
+  expect plan.branches.size > 1
+    and plan.is_gentle(start, Restraint { team: :red, has_captured: true })
 }

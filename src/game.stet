@@ -322,19 +322,16 @@ pub fn Game.play_computer(edit self, level: Level) -> ComputerTurn {
   }
 
   // The lookahead is denied its captures only when a gentle computer has just made one.
-  claim before lookahead.best_move(_, _, may_capture) {
-    may_capture == not (old @is_gentle and has_captured(old self, old @moves_played()))
+  claim before lookahead.best_move(position, _, restraint) {
+    restraint.may_capture(position)
+      == not (old @is_gentle and has_captured(old self, old @moves_played()))
   }
 
   hunt: Report? = if @announcement() is none { @hunt(level) } else { none }
   move = if @rest_of_announcement() is some(rest) {
     rest.next_move()
   } else {
-    lookahead.best_move(
-      @position,
-      level.depth,
-      may_capture: @restraint(@moves_played()).may_capture(@position),
-    )
+    lookahead.best_move(@position, level.depth, @restraint(@moves_played()))
   }
 
   @advance(move)

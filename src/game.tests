@@ -190,14 +190,15 @@ test "a gentle computer plays as any other does, except where that would capture
       }
 
       position = game.position
+      restraint = Restraint { team: position.to_move, has_captured }
       turn = game.play_computer(level)
       if game.announcement() is none {
-        expect turn.move == lookahead.best_move(position, level.depth, not has_captured)
+        expect turn.move == lookahead.best_move(position, level.depth, restraint)
         if turn.move != lookahead.best_move(position, level.depth) { held_back += 1 }
       } else if turn.hunt is some(report) {
         usual = proof_search.hunt(position, level.budget)
         :forced(win) = usual.verdict else panic("no win was found")
-        if win.plan.is_gentle(win.winner, position, has_captured) {
+        if win.plan.is_gentle(position, restraint) {
           expect report == usual
         } else {
           expect report.positions > usual.positions

@@ -1,5 +1,5 @@
 // Chooses a move by looking a few moves ahead, for when no forced win has been found.
-import ./endings { nobody_has_to_capture, nobody_is_ever_stuck }
+import ./restraint { Restraint, has_room, restraint_leaves_a_move, unrestrained }
 import ./rules { Move, Position }
 
 const frog_value = 12
@@ -38,17 +38,15 @@ fn score(position: Position, depth: Size, alpha: Score, beta: Score) -> Score {
 }
 
 // `depth` counts the moves of both teams. Of equally good moves, it picks the first.
-// `may_capture` only limits this move, and doesn't change how any move is rated.
-pub fn best_move(position: Position, depth: Size, may_capture: Bool = true) -> Move {
+// `restraint` only limits this move, and doesn't change how any move is rated.
+pub fn best_move(position: Position, depth: Size, restraint: Restraint = unrestrained) -> Move {
   require not position.is_over(), depth > 0
-  require may_capture or position.ring.has(none)
+  proved require has_room(restraint, position)
 
-  claim position.allows(result)
-  claim may_capture or not position.is_capture(result)
+  claim restraint.allows(position, result)
 
-  proof nobody_is_ever_stuck(position)
-  proof nobody_has_to_capture(position)
-  moves = position.moves().filter(move => may_capture or not position.is_capture(move))
+  proof restraint_leaves_a_move(restraint, position)
+  moves = restraint.moves(position)
   var best = moves[0], best_score = -unbounded
   for move in moves {
     move_score = -score(position.after(move), depth - 1, -unbounded, -best_score)

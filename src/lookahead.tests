@@ -27,18 +27,22 @@ test "pruning never changes the lookahead's choice, which is the first of the be
   expect best_move(position, depth) == plain_choice
 }
 
+fn after_capture(position: Position) -> Restraint {
+  Restraint { team: position.to_move, has_captured: true }
+}
+
 test "a lookahead that may not capture picks the first of the best vaults to an empty meridian" {
   position = model.random_position(each(0..40), quiet_moves: each(0, 2))
   depth = each(1..=3)
   quiet_moves = position.moves().filter(move => position.ring[move.landing()] is none)
   plain_choice = quiet_moves.min_by(move => plain_score(position.after(move), depth - 1))
-  expect best_move(position, depth, may_capture: false) == plain_choice
+  expect best_move(position, depth, after_capture(position)) == plain_choice
 }
 
 test "a lookahead that may not capture passes up even a capture that would win" {
   position = parse_position("1 2 / 4 7")
   expect position.after(best_move(position, 1)).is_over()
-  expect position.after(best_move(position, 1, may_capture: false)).frog_count(:red) == 2
+  expect position.after(best_move(position, 1, after_capture(position))).frog_count(:red) == 2
 }
 
 test "an estimate counts frogs, and values laps more when one frog has them all" {

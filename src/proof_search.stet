@@ -351,7 +351,7 @@ pub fn hunt(position: Position, budget: Int, restraint: Restraint = unrestrained
   report = quickest_win(position, budget, unrestrained)
   is_rough = report.verdict is :forced(win)
     and win.winner == restraint.team
-    and not win.plan.is_gentle(win.winner, position, restraint.has_captured)
+    and not win.plan.is_gentle(position, restraint)
   if not is_rough { return report }
   if report.positions >= budget { return Report { ..report, verdict: :unknown } }
 

@@ -92,7 +92,7 @@ proof fn out_of_reach_cannot_win(
 fn captures_first(position: Position, restraint: Restraint) -> List<Move> {
   claim every move: Move { result.has(move) == restraint.allows(position, move) }
 
-  restraint.moves(position).sorted_by(move => position.ring[move.landing()] is none)
+  restraint.moves(position).sorted_by(move => not position.is_capture(move))
 }
 
 // Tries every line of play that could matter. Unlike a hunt, it has no budget and misses nothing.
