@@ -77,7 +77,7 @@ fn follow_proofs(seed: Int, computer: Team?, is_gentle: Bool, detours: [Detour])
 
     // A hunt that ends as unknown takes seconds.
     if detour == :hunt
-        and proof_search.hunt(follower.onlooker.position, 5_000).verdict is :forced(_) {
+        and proof_search.hunt(follower.onlooker.position, 5_000).finding is :forced(_) {
       if follower.is_on_plan { _ = follower.read_proof() }
       follower.hear(reply_to(edit follower.session, "hunt"))
     }

@@ -245,7 +245,7 @@ pub fn Game.hunt(edit self, level: Level) -> Report {
 
   claim has_same_moves(old self, self)
   claim is_on_course(old self, self)
-  claim if result.verdict is :forced(win) {
+  claim if result.finding is :forced(win) {
     found = DatedWin { win, moves_played: @moves_played() }
     knows_of_win(self, win, old self)
       and if win.winner == @computer {
@@ -258,7 +258,7 @@ pub fn Game.hunt(edit self, level: Level) -> Report {
   }
 
   // It only says unknown once the budget is spent, or if a gentle computer has no gentle win.
-  claim if result.verdict is :unknown and result.positions < level.budget {
+  claim if result.finding is :unknown and result.positions < level.budget {
     @is_gentle and @computer is some(team) and every moves: Int {
       not can_force_win(team, @position, moves, restraint_after(self, @moves_played()))
     }
@@ -268,7 +268,7 @@ pub fn Game.hunt(edit self, level: Level) -> Report {
   claim last proof_search.hunt returned found and result == found
 
   report = proof_search.hunt(@position, level.budget, @restraint(@moves_played()))
-  if report.verdict is :forced(win) {
+  if report.finding is :forced(win) {
     @known_win = quicker_win(@known_win, DatedWin { win, moves_played: @moves_played() })
   }
 
@@ -304,9 +304,9 @@ pub fn Game.play_computer(edit self, level: Level) -> ComputerTurn {
 
   // It hunts until it has announced a win, and announces just the wins that it finds for itself.
   claim (result.hunt is none) == (old @announcement() is not none)
-  claim if result.hunt?.verdict is some(:forced(win)) { knows_of_win(self, win, old self) }
+  claim if result.hunt?.finding is some(:forced(win)) { knows_of_win(self, win, old self) }
   claim if result.hunt is some(report) {
-    if report.verdict is :forced(win) and win.winner == @computer {
+    if report.finding is :forced(win) and win.winner == @computer {
       @announcement() == DatedWin { win, moves_played: old @moves_played() }
     } else {
       @announcement() is none

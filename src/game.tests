@@ -74,13 +74,13 @@ test "a win that a hunt finds on the defender's turn is delivered on time agains
 
 test "the computer announces nothing when its search is unfinished" {
   var game = Game(parse_position("1 5 8 16 / 3 7 10 18"), :green)
-  expect game.play_computer(:tadpole).hunt?.verdict is some(:unknown)
+  expect game.play_computer(:tadpole).hunt?.finding is some(:unknown)
   expect game.announcement() is none and game.moves_played() == 1
 }
 
 test "the computer announces nothing when the forced win is its opponent's" {
   var game = Game(parse_position("1 2 / 17 18+4"), :green)
-  expect game.play_computer(:frog).hunt?.verdict is some(:forced(win)) and win.winner == :red
+  expect game.play_computer(:frog).hunt?.finding is some(:forced(win)) and win.winner == :red
   expect game.announcement() is none and game.moves_played() == 1
 }
 
@@ -130,11 +130,11 @@ test "a gentle computer delivers what it announces against every defense, and st
 test "a gentle computer doesn't claim a win that needs two captures running" {
   start = parse_position("2+2 11+1 12+2 15+2 / 16+2 17+3 18+1")
   expect model.winner_within(start, 4, :green, :gentle) == :red
-  expect Game(start, :green).play_computer(:frog).hunt?.verdict is some(:forced(_))
+  expect Game(start, :green).play_computer(:frog).hunt?.finding is some(:forced(_))
 
   var game = Game(start, :green, is_gentle: true)
   turn = game.play_computer(:frog)
-  expect turn.hunt?.verdict is some(:unknown) and game.announcement() is none
+  expect turn.hunt?.finding is some(:unknown) and game.announcement() is none
   expect turn.move == lookahead.best_move(start, 3)
 }
 
@@ -197,7 +197,7 @@ test "a gentle computer plays as any other does, except where that would capture
         if turn.move != lookahead.best_move(position, level.depth) { held_back += 1 }
       } else if turn.hunt is some(report) {
         usual = proof_search.hunt(position, level.budget)
-        :forced(win) = usual.verdict else panic("no win was found")
+        :forced(win) = usual.finding else panic("no win was found")
         if win.plan.is_gentle(position, restraint) {
           expect report == usual
         } else {

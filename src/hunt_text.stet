@@ -20,7 +20,7 @@ pub fn can_force(found: DatedWin) -> Text {
 // Returns what the computer says of the hunt that it made before its move.
 pub fn computers_remark(team: Team, report: Report, game: Game) -> Text {
   if game.announcement() is some(announced) { return announces(announced) }
-  match report.verdict {
+  match report.finding {
     :forced(win) => "{team.title} has found a forced win for {win.winner.title}. Can you?\n"
     :unknown => "{team.title}'s hunt for a forced win: {unknown(report)}\n"
   }
@@ -29,7 +29,7 @@ pub fn computers_remark(team: Team, report: Report, game: Game) -> Text {
 // Answers a `hunt` that searched. It names the win that the game kept, which may be an older and
 // quicker one than the report's.
 pub fn players_answer(report: Report, game: Game) -> Text {
-  if report.verdict is :unknown { return "The hunt for a forced win: {unknown(report)}\n" }
+  if report.finding is :unknown { return "The hunt for a forced win: {unknown(report)}\n" }
   kept = game.known_win?.rest else panic("a hunt's find leaves the game with a plan")
   announced = game.announcement() else return can_force(kept)
   can_force(kept) + announces(announced)

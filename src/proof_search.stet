@@ -5,10 +5,10 @@ import ./forced_win { Branch, ForcedWin, Plan, can_force_win, is_winning, stays_
 import ./restraint { Restraint, has_room, restraint_leaves_a_move, unrestrained }
 import ./rules { Move, Position, Team, most_moves }
 
-pub type Verdict = forced(ForcedWin) | unknown
+pub type Finding = forced(ForcedWin) | unknown
 
 // `positions` is how many the search looked at.
-pub data Report { verdict: Verdict, positions: Int }
+pub data Report { finding: Finding, positions: Int }
 
 // Nodes are numbered by a u32.
 const largest_budget = u32.max_value() - most_moves
@@ -41,13 +41,13 @@ fn Node.is_won(self) -> Bool { @proof == 0 }
 fn Node.is_lost(self) -> Bool { @disproof == 0 }
 fn Node.is_settled(self) -> Bool { @is_won() or @is_lost() }
 
-// Under a deadline, the team counts as losing unless it wins within this many moves of the root.
-type Deadline { team: Team, moves: Int }
+// Under a move limit, the team counts as losing unless it wins within this many moves of the root.
+type MoveLimit { team: Team, moves: Int }
 
 // The root is the first node, and each node's children are next to each other.
 type Tree {
   nodes: List<Node> = [],
-  deadline: Deadline?,
+  limit: MoveLimit?,
   places: ProofOnly<List<Place>> = proof_only([]),
 }
 
@@ -57,13 +57,13 @@ fn Tree.children(self, at: Int) -> [Node] {
 }
 
 fn Tree.new_leaf(self, move: Move?, position: Position, depth: Int) -> Node {
-  claim has_sound_numbers(result) and is_sound_leaf(result, position, @deadline)
+  claim has_sound_numbers(result) and is_sound_leaf(result, position, @limit)
   claim result.move == move and result.first_child == 0 and result.child_count == 0
 
   team = position.to_move
   if position.winner() is some(winner) { return Node.settled(move, winner == team) }
-  if @deadline is some(deadline) and depth >= deadline.moves {
-    return Node.settled(move, deadline.team != team)
+  if @limit is some(limit) and depth >= limit.moves {
+    return Node.settled(move, limit.team != team)
   }
 
   Node {
@@ -101,7 +101,7 @@ fn Tree.expand(edit self, at: Int, position: Position, restraint: Restraint, dep
         and @nodes[child].first_child == 0
         and @nodes[child].child_count == 0
         and has_sound_numbers(@nodes[child])
-        and is_sound_leaf(@nodes[child], @places[child].position, @deadline)
+        and is_sound_leaf(@nodes[child], @places[child].position, @limit)
     }
 
     next = position.after(move)
@@ -132,7 +132,7 @@ fn Tree.update_numbers(edit self, at: Int) {
 
   claim never panics
   claim is_sound(self, @places[at].parent)
-  claim @nodes.size == old @nodes.size and @places == old @places and @deadline == old @deadline
+  claim @nodes.size == old @nodes.size and @places == old @places and @limit == old @limit
   claim @nodes[..at] == (old @nodes)[..at]
 
   proof = @nodes[@most_proving_child(at)].disproof
@@ -188,12 +188,12 @@ fn Tree.plan(self, at: Int) -> Plan {
   proved require @nodes[at].is_settled()
   decreases @nodes.size - at
 
-  // The plan beats every defense, unless its team only outlasted a deadline or beat a restrained
+  // The plan beats every defense, unless its team only outlasted a move limit or beat a restrained
   // opponent. A restrained team's own plan is gentle.
   spec position = @places[at].position
   spec winner = winner_at(@nodes[at], position)
   spec restraint = @places[at].restraint
-  spec is_real = @deadline?.team != winner.opponent() and restraint.team != winner.opponent()
+  spec is_real = @limit?.team != winner.opponent() and restraint.team != winner.opponent()
   claim if is_real { is_winning(result, winner, position) }
   claim if restraint.team == winner {
     stays_gentle(result, winner, position, restraint.has_captured)
@@ -234,9 +234,9 @@ fn Tree.plan(self, at: Int) -> Plan {
   plan
 }
 
-// Says that a verdict doesn't have a restrained team capture twice running to win.
-pub spec fn is_within(verdict: Verdict, restraint: Restraint) -> Bool {
-  if verdict is :forced(win) and win.winner == restraint.team {
+// Says that a finding doesn't have a restrained team capture twice running to win.
+pub spec fn respects_restraint(finding: Finding, restraint: Restraint) -> Bool {
+  if finding is :forced(win) and win.winner == restraint.team {
     stays_gentle(win.plan, win.winner, win.position, restraint.has_captured)
   }
 }
@@ -247,21 +247,21 @@ pub spec fn has_no_gentle_win(position: Position, restraint: Restraint) -> Bool 
     and every moves: Int { not can_force_win(team, position, moves, restraint) }
 }
 
-// A win over a deadline or a restraint isn't one against every defense, so it's unknown too.
-fn search(position: Position, budget: Int, deadline: Deadline?, restraint: Restraint) -> Report {
+// A win over a move limit or a restraint isn't one against every defense, so it's unknown too.
+fn search(position: Position, budget: Int, limit: MoveLimit?, restraint: Restraint) -> Report {
   proved require budget <= largest_budget and has_room(restraint, position)
 
-  claim if result.verdict is :forced(win) { win.position == position }
-  claim is_within(result.verdict, restraint)
+  claim if result.finding is :forced(win) { win.position == position }
+  claim respects_restraint(result.finding, restraint)
   claim terminates
   claim never panics except ["deep recursion"]
   claim 1 <= result.positions <= max(budget, 1) + most_moves
-  claim if deadline is none and result.verdict is :unknown {
+  claim if limit is none and result.finding is :unknown {
     result.positions >= budget or has_no_gentle_win(position, restraint)
   }
 
   var tree = Tree {
-    deadline,
+    limit,
     places: proof_only([Place { position, restraint, depth: 0, parent: -1 }]),
   }
 
@@ -275,47 +275,47 @@ fn search(position: Position, budget: Int, deadline: Deadline?, restraint: Restr
   }
 
   root = tree.nodes[0]
-  unknown = Report { verdict: :unknown, positions: tree.nodes.size }
+  unknown = Report { finding: :unknown, positions: tree.nodes.size }
   if not root.is_settled() { return unknown }
   winner = if root.is_won() { position.to_move } else { position.to_move.opponent() }
   loser = winner.opponent()
-  if deadline?.team == loser { return unknown }
+  if limit?.team == loser { return unknown }
   if restraint.team == loser {
     prove every moves: Int {
-      deadline is not none or not can_force_win(loser, position, moves, restraint)
+      limit is not none or not can_force_win(loser, position, moves, restraint)
     } by {
-      if deadline is none { loser_cannot_win(tree, 0, loser, moves) }
+      if limit is none { loser_cannot_win(tree, 0, loser, moves) }
     }
 
     return unknown
   }
 
   win = ForcedWin.of(winner, position, tree.plan(0)) else panic("the search made a faulty plan")
-  Report { verdict: :forced(win), positions: tree.nodes.size }
+  Report { finding: :forced(win), positions: tree.nodes.size }
 }
 
 // The first win that a search finds may dawdle, so this spends what's left on quicker ones.
 fn quickest_win(position: Position, budget: Int, restraint: Restraint) -> Report {
   proved require budget <= largest_budget and has_room(restraint, position)
 
-  claim if result.verdict is :forced(win) { win.position == position }
-  claim is_within(result.verdict, restraint)
+  claim if result.finding is :forced(win) { win.position == position }
+  claim respects_restraint(result.finding, restraint)
   claim terminates
   claim never panics except ["deep recursion"]
   claim 1 <= result.positions <= max(budget, 1) + most_moves
-  claim if result.verdict is :unknown {
+  claim if result.finding is :unknown {
     result.positions >= budget or has_no_gentle_win(position, restraint)
   }
 
   var report = search(position, budget, none, restraint)
-  while report.verdict is :forced(win) and win.plan.length > 2 and report.positions < budget {
+  while report.finding is :forced(win) and win.plan.length > 2 and report.positions < budget {
     decreases budget + most_moves - report.positions
 
-    deadline = Deadline { team: win.winner, moves: win.plan.length - 2 }
-    quicker = search(position, budget - report.positions, deadline, restraint)
+    limit = MoveLimit { team: win.winner, moves: win.plan.length - 2 }
+    quicker = search(position, budget - report.positions, limit, restraint)
     report.positions += quicker.positions
-    if quicker.verdict is :unknown { break }
-    report.verdict = quicker.verdict
+    if quicker.finding is :unknown { break }
+    report.finding = quicker.finding
   }
 
   report
@@ -327,11 +327,11 @@ pub fn hunt(position: Position, budget: Int, restraint: Restraint = unrestrained
   proved require budget <= largest_budget and has_room(restraint, position)
 
   // A win is only reported if it's real, and its team can deliver it. Anything less is unknown.
-  claim if result.verdict is :forced(win) {
+  claim if result.finding is :forced(win) {
     win.position == position and can_force_win(win.winner, position, win.plan.length, unrestrained)
   }
 
-  claim is_within(result.verdict, restraint)
+  claim respects_restraint(result.finding, restraint)
 
   // Every plan that it reads out passes the check, and nothing else in it can fail.
   claim never panics except ["deep recursion"]
@@ -340,20 +340,20 @@ pub fn hunt(position: Position, budget: Int, restraint: Restraint = unrestrained
   // there's no gentle win to find.
   claim terminates
   claim result.positions <= max(budget, 1) + most_moves
-  claim if result.verdict is :unknown {
+  claim if result.finding is :unknown {
     result.positions >= budget or has_no_gentle_win(position, restraint)
   }
 
   // The restraint changes no other finding than its own team's win that isn't gentle.
   spec usual = quickest_win(position, budget, unrestrained)
-  claim if is_within(usual.verdict, restraint) { result == usual }
+  claim if respects_restraint(usual.finding, restraint) { result == usual }
 
   report = quickest_win(position, budget, unrestrained)
-  is_rough = report.verdict is :forced(win)
+  is_rough = report.finding is :forced(win)
     and win.winner == restraint.team
     and not win.plan.is_gentle(position, restraint)
   if not is_rough { return report }
-  if report.positions >= budget { return Report { ..report, verdict: :unknown } }
+  if report.positions >= budget { return Report { ..report, finding: :unknown } }
 
   gentle = quickest_win(position, budget - report.positions, restraint)
   Report { ..gentle, positions: report.positions + gentle.positions }

@@ -4,7 +4,7 @@ import ./proof_search
 // Returns what's shown below the board, for a race that Green has lost after six moves.
 fn lines_shown(defenses: [Move]) -> List<Text> {
   :forced(win) =
-    proof_search.hunt(parse_position("1 2 / 17 18+4"), 1000).verdict else panic("no win")
+    proof_search.hunt(parse_position("1 2 / 17 18+4"), 1000).finding else panic("no win")
   text = show(DatedWin { win, moves_played: 6 }, defenses)
   rest =
     text.strip_prefix("Before move 7:\n\n{display.board(win.position)}\n") else panic("no board")

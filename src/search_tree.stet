@@ -16,13 +16,13 @@ spec fn winner_at(node: Node, position: Position) -> Team {
   if node.is_won() { position.to_move } else { position.to_move.opponent() }
 }
 
-// A finished game is settled for its winner. Only a missed deadline settles any other leaf.
-spec fn is_sound_leaf(node: Node, position: Position, deadline: Deadline?) -> Bool {
+// A finished game is settled for its winner. Only a missed move limit settles any other leaf.
+spec fn is_sound_leaf(node: Node, position: Position, limit: MoveLimit?) -> Bool {
   if position.is_over() {
     return node.is_settled() and position.winner() == winner_at(node, position)
   }
 
-  not node.is_settled() or deadline?.team == winner_at(node, position).opponent()
+  not node.is_settled() or limit?.team == winner_at(node, position).opponent()
 }
 
 spec fn is_child(node: Node, place: Place, parent: Int, from: Place) -> Bool {
@@ -51,12 +51,12 @@ spec fn is_linked(nodes: [Node], places: [Place], at: Int) -> Bool {
 }
 
 // A node is won if a child is lost, and lost if they're all won.
-spec fn is_up_to_date(nodes: [Node], places: [Place], deadline: Deadline?, at: Int) -> Bool {
+spec fn is_up_to_date(nodes: [Node], places: [Place], limit: MoveLimit?, at: Int) -> Bool {
   if not (0 <= at < nodes.size and nodes.size == places.size) { return false }
   node = nodes[at]
   first = node.first_child
   end = first + node.child_count
-  if first == end { return is_sound_leaf(node, places[at].position, deadline) }
+  if first == end { return is_sound_leaf(node, places[at].position, limit) }
   end <= nodes.size
     and node.is_won() == (any child in first..end { nodes[child].is_lost() })
     and node.is_lost() == (every child in first..end { nodes[child].is_won() })
@@ -68,7 +68,7 @@ spec fn is_sound(tree: Tree, stale: Int) -> Bool {
     and every at in 0..tree.nodes.size { has_sound_numbers(tree.nodes[at]) }
     and every at in 0..tree.nodes.size { is_linked(tree.nodes, tree.places, at) }
     and every at in 0..tree.nodes.size {
-      at == stale or is_up_to_date(tree.nodes, tree.places, tree.deadline, at)
+      at == stale or is_up_to_date(tree.nodes, tree.places, tree.limit, at)
     }
 }
 
@@ -85,12 +85,13 @@ spec fn is_open(tree: Tree, at: Int, position: Position, restraint: Restraint, d
 spec fn has_grown(earlier: Tree, later: Tree) -> Bool {
   earlier.nodes.size < later.nodes.size <= earlier.nodes.size + most_moves
     and earlier.places.is_prefix_of(later.places)
-    and later.deadline == earlier.deadline
+    and later.limit == earlier.limit
 }
 
-// Without a deadline, the team that a node is settled against can't win there, however long it has.
+// Without a move limit, the team that a node is settled against can't win there, however long it
+// has.
 proof fn loser_cannot_win(tree: Tree, at: Int, team: Team, moves: Int) {
-  require is_sound(tree, -1), tree.deadline is none, 0 <= at < tree.nodes.size
+  require is_sound(tree, -1), tree.limit is none, 0 <= at < tree.nodes.size
   require tree.nodes[at].is_settled(), team != winner_at(tree.nodes[at], tree.places[at].position)
   decreases tree.nodes.size - at
 

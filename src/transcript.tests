@@ -86,7 +86,7 @@ fn Listener.hear_review(self, reply: Str) {
 
 // A hunt that ends as unknown takes seconds, so test/run.sh tries those.
 fn is_quick_to_hunt(position: Position) -> Bool {
-  proof_search.hunt(position, Level.frog.budget).verdict is :forced(_)
+  proof_search.hunt(position, Level.frog.budget).finding is :forced(_)
 }
 
 // Plays at random against the computer, and returns what was promised.
