@@ -5,6 +5,7 @@ import ./forced_win { Branch, ForcedWin, Plan, can_force_win, is_winning, stays_
 import ./restraint { Restraint, has_room, restraint_leaves_a_move, unrestrained }
 import ./rules { Move, Position, Team, most_moves }
 
+// What a search says of a position.
 pub type Finding = forced(ForcedWin) | unknown
 
 // `positions` is how many the search looked at.
@@ -311,6 +312,7 @@ fn quickest_win(position: Position, budget: Int, restraint: Restraint) -> Report
   while report.finding is :forced(win) and win.plan.length > 2 and report.positions < budget {
     decreases budget + most_moves - report.positions
 
+    // The winner always makes a game's last move, so the next quicker win is two moves shorter.
     limit = MoveLimit { team: win.winner, moves: win.plan.length - 2 }
     quicker = search(position, budget - report.positions, limit, restraint)
     report.positions += quicker.positions

@@ -30,7 +30,9 @@ pub fn Restraint.after(self, position: Position, move: Move) -> Restraint {
   Restraint { ..self, has_captured: position.is_capture(move) }
 }
 
-// A real game always passes this, since the frog that moved last left a meridian empty.
+// Says that if the gentle team has just captured, the ring has an empty meridian, so that it
+// needn't capture again. That's always so in a real game, since the frog that moved last left one
+// empty.
 pub spec fn has_room(restraint: Restraint, position: Position) -> Bool {
   not restraint.has_captured or position.ring.has(none)
 }
