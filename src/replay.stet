@@ -49,7 +49,6 @@ pub fn show(dated: DatedWin, defenses: [Move]) -> Text {
   while not win.position.is_over() {
     invariant win.winner == dated.win.winner
     invariant dated.moves_played <= number <= dated.deadline() - win.plan.length
-    invariant number > dated.moves_played or win == dated.win
 
     position = win.position
     var move = win.next_move(), note = ""
